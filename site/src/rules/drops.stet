@@ -1,0 +1,59 @@
+// Water comes in whole drops, and each drop keeps its color for good.
+
+pub table Dye | label: Str {
+  turquoise   | "Turquoise"
+  gold        | "Gold"
+  rose        | "Rose"
+  indigo      | "Indigo"
+}
+
+// How many drops there are of each color.
+pub data Drops { turquoise: Size = 0, gold: Size = 0, rose: Size = 0, indigo: Size = 0 }
+
+pub fn Drops.count(self, dye: Dye) -> Size {
+  match dye {
+    :turquoise => @turquoise
+    :gold => @gold
+    :rose => @rose
+    :indigo => @indigo
+  }
+}
+
+pub fn Drops.total(self) -> Int { @turquoise + @gold + @rose + @indigo }
+
+pub fn Drops.add(edit self, dye: Dye, amount: Int = 1) {
+  require @count(dye) + amount >= 0
+  claim every other: Dye {
+    @count(other) == old @count(other) + (if other == dye { amount } else { 0 })
+  }
+
+  claim @total() == old @total() + amount
+
+  match dye {
+    :turquoise => @turquoise += amount
+    :gold => @gold += amount
+    :rose => @rose += amount
+    :indigo => @indigo += amount
+  }
+}
+
+// Takes one drop out. With a random `roll`, each drop is as likely to go as any other.
+pub fn Drops.draw(edit self, roll: Size) -> Dye {
+  proved require @total() > 0
+  claim every dye: Dye {
+    @count(dye) == old @count(dye) - (if dye == result { 1 } else { 0 })
+  }
+
+  claim @total() == old @total() - 1
+
+  dye = @dye_at(roll % @total())
+  @add(dye, amount: -1)
+  dye
+}
+
+// The color of the drop at this place, if they're all lined up by color.
+fn Drops.dye_at(self, place: Int) -> Dye {
+  if place < @turquoise { return :turquoise }
+  if place < @turquoise + @gold { return :gold }
+  if place < @turquoise + @gold + @rose { :rose } else { :indigo }
+}
