@@ -1,0 +1,153 @@
+// Which basins share their water. A lip is drowned once the water on both sides has reached it, and
+// a pool is all the basins that drowned lips join. A pool of several basins is a lake.
+//
+// Pools are worked out from the water whenever they're needed, and hold none of their own. So lakes
+// join and part just as the water rises and falls, and there's no record of them to go stale.
+import ./drops { Drops }
+import ./stone { Stone }
+
+// The height of a basin's surface. `water` has what each basin holds.
+pub fn level(stone: Stone, water: [Drops], basin: Size) -> Int {
+  stone.floors[basin] + water[basin].total()
+}
+
+pub fn is_drowned(stone: Stone, water: [Drops], lip: Size) -> Bool {
+  lower = stone.lips[lip].lower else return false
+  height = stone.heights[lip]
+  level(stone, water, stone.lips[lip].upper) >= height and level(stone, water, lower) >= height
+}
+
+// A drowned lip that joins a basin to an earlier one, which is at `parent` in the pool's list.
+pub data Link { lip: Size, parent: Size }
+
+// Each basin after the first has a link, so `links[i]` belongs to `basins[i + 1]`.
+pub type Pool { pub readonly basins: List<Size>, pub readonly links: List<Link> }
+  claim @basins.size == @links.size + 1
+  claim every i, link in @links { link.parent <= i }
+
+// Whether these basins are exactly one body of water: drowned lips join them all, and no drowned
+// lip leads anywhere else.
+pub spec fn Pool.is_whole(self, stone: Stone, water: [Drops]) -> Bool {
+  @lies_in(stone)
+    and every link in @links { is_drowned(stone, water, link.lip) }
+    and every lip in 0..stone.lips.size {
+      if is_drowned(stone, water, lip) { not @is_outlet(stone, lip) }
+    }
+}
+
+pub spec fn Pool.lies_in(self, stone: Stone) -> Bool { are_linked(stone, @basins, @links) }
+
+spec fn are_linked(stone: Stone, basins: [Size], links: [Link]) -> Bool {
+  every basin in basins { basin < stone.floors.size } and every i, link in links {
+    link.lip < stone.lips.size
+      and link.parent <= i
+      and stone.lips[link.lip].touches(basins[link.parent])
+      and stone.lips[link.lip].across(basins[link.parent]) == basins[i + 1]
+  }
+}
+
+// An outlet is a lip that has this pool on just one side.
+pub spec fn Pool.is_outlet(self, stone: Stone, lip: Int) -> Bool {
+  @basins.has(stone.lips[lip].upper)
+    != (stone.lips[lip].lower is some(lower) and @basins.has(lower))
+}
+
+pub spec fn Pool.is_lowest_outlet(self, stone: Stone, lip: Int) -> Bool {
+  0 <= lip < stone.lips.size and @is_outlet(stone, lip) and every other in 0..stone.lips.size {
+    if @is_outlet(stone, other) { stone.heights[lip] <= stone.heights[other] }
+  }
+}
+
+pub fn Pool.around(stone: Stone, water: [Drops], first: Size) -> Pool {
+  require first < stone.floors.size and water.size == stone.floors.size
+  claim result.basins[0] == first and result.is_whole(stone, water)
+
+  var basins: List<Size> = [first], links = List<Link>(), parent: Size = 0
+  while parent < basins.size {
+    invariant basins.size == links.size + 1 and parent <= basins.size and basins[0] == first
+    invariant are_linked(stone, basins, links)
+    invariant every link in links { is_drowned(stone, water, link.lip) }
+    invariant every done in 0..parent { encloses(stone, water, basins, stone.rims[basins[done]]) }
+
+    basin = basins[parent]
+    for at, lip in stone.rims[basin] {
+      invariant basins.size == links.size + 1 and basins[0] == first
+      invariant parent < basins.size and basins[parent] == basin
+      invariant are_linked(stone, basins, links)
+      invariant every link in links { is_drowned(stone, water, link.lip) }
+      invariant every done in 0..parent { encloses(stone, water, basins, stone.rims[basins[done]]) }
+      invariant encloses(stone, water, basins, stone.rims[basin][..at])
+
+      if is_drowned(stone, water, lip)
+          and stone.lips[lip].across(basin) is some(other)
+          and not basins.has(other) {
+        basins.push(other)
+        links.push(Link { lip, parent })
+      }
+    }
+
+    parent += 1
+  }
+
+  Pool { basins, links }
+}
+
+// Whether each of these lips that's drowned has both of its sides among the basins.
+spec fn encloses(stone: Stone, water: [Drops], basins: [Size], lips: [Size]) -> Bool {
+  every lip in lips {
+    if is_drowned(stone, water, lip) {
+      basins.has(stone.lips[lip].upper)
+        and stone.lips[lip].lower is some(lower)
+        and basins.has(lower)
+    }
+  }
+}
+
+// A way out of a pool, from the basin that's at `member` in its list.
+pub data Outlet { lip: Size, member: Size }
+
+// Of outlets that are equally low, this is the one that's first in the hill's list of lips.
+pub fn Pool.lowest_outlet(self, stone: Stone) -> Outlet? {
+  proved require @lies_in(stone)
+  claim match result {
+    some(outlet) => @has_outlet(stone, outlet) and @is_lowest_outlet(stone, outlet.lip)
+    none => every lip in 0..stone.lips.size { not @is_outlet(stone, lip) }
+  }
+
+  var lowest: Outlet? = none
+  for member, basin in @basins {
+    invariant if lowest is some(best) { @has_outlet(stone, best) }
+    invariant every done in 0..member { @none_is_below(stone, stone.rims[@basins[done]], lowest) }
+
+    for at, lip in stone.rims[basin] {
+      invariant if lowest is some(best) { @has_outlet(stone, best) }
+      invariant every done in 0..member { @none_is_below(stone, stone.rims[@basins[done]], lowest) }
+      invariant @none_is_below(stone, stone.rims[basin][..at], lowest)
+
+      if stone.lips[lip].across(basin) is some(other) and @basins.has(other) { continue }
+      if lowest is some(best) and not comes_before(stone, lip, best.lip) { continue }
+      lowest = Outlet { lip, member }
+    }
+  }
+
+  lowest
+}
+
+pub spec fn Pool.has_outlet(self, stone: Stone, outlet: Outlet) -> Bool {
+  outlet.lip < stone.lips.size
+    and outlet.member < @basins.size
+    and @is_outlet(stone, outlet.lip)
+    and stone.lips[outlet.lip].touches(@basins[outlet.member])
+}
+
+spec fn Pool.none_is_below(self, stone: Stone, lips: [Size], lowest: Outlet?) -> Bool {
+  every lip in lips {
+    if @is_outlet(stone, lip) {
+      lowest is some(best) and stone.heights[best.lip] <= stone.heights[lip]
+    }
+  }
+}
+
+fn comes_before(stone: Stone, a: Size, b: Size) -> Bool {
+  (stone.heights[a], a) < (stone.heights[b], b)
+}
