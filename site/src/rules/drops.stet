@@ -1,4 +1,5 @@
 // Water comes in whole drops, and each drop keeps its color for good.
+import random { Rng }
 
 pub table Dye | label: Str {
   turquoise   | "Turquoise"
@@ -37,8 +38,8 @@ pub fn Drops.add(edit self, dye: Dye, amount: Int = 1) {
   }
 }
 
-// Takes one drop out. With a random `roll`, each drop is as likely to go as any other.
-pub fn Drops.draw(edit self, roll: Size) -> Dye {
+// Takes one drop out, and each is as likely to go as any other.
+pub fn Drops.draw(edit self, edit rng: Rng) -> Dye {
   proved require @total() > 0
   claim every dye: Dye {
     @count(dye) == old @count(dye) - (if dye == result { 1 } else { 0 })
@@ -46,7 +47,7 @@ pub fn Drops.draw(edit self, roll: Size) -> Dye {
 
   claim @total() == old @total() - 1
 
-  dye = @dye_at(roll % @total())
+  dye = @dye_at(rng.below(@total()))
   @add(dye, amount: -1)
   dye
 }
