@@ -25,6 +25,8 @@ pub type Pool { pub readonly basins: List<Size>, pub readonly links: List<Link> 
   claim @basins.size == @links.size + 1
   claim every i, link in @links { link.parent <= i }
 
+pub fn Pool.is_lake(self) -> Bool { @basins.size > 1 }
+
 // Whether these basins are exactly one body of water: drowned lips join them all, and no drowned
 // lip leads anywhere else.
 pub spec fn Pool.is_whole(self, stone: Stone, water: [Drops]) -> Bool {

@@ -1,0 +1,92 @@
+import ./stone { Lip }
+
+// Basin 0 stands above 1 and 2, which share a low lip. Only 2 has a way off the hill.
+const to_left = 0
+const to_right = 1
+const between = 2
+const off_hill = 3
+
+fn fork() -> Hill {
+  var stone = Stone([20, 0, 0])
+  stone.add_lip(Lip { upper: 0, lower: 1 }, 5)
+  stone.add_lip(Lip { upper: 0, lower: 2 }, 7)
+  stone.add_lip(Lip { upper: 1, lower: 2 }, 4)
+  stone.add_lip(Lip { upper: 2, lower: none }, 9)
+  Hill(stone)
+}
+
+fn Hill.pour_in(edit self, count: Int, dye: Dye = :gold) {
+  for _ in 0..count { @release(0, dye) }
+  @rest()
+}
+
+fn Hill.rest(edit self) {
+  for _ in 0..200 { @tick() }
+}
+
+fn Hill.depths(self) -> List<Int> { @water.map(drops => drops.total()) }
+
+test "a drop is in a fall until it lands" {
+  var hill = fork()
+  hill.release(0, :rose)
+  for _ in 1..fall_ticks { hill.tick() }
+  expect hill.falls.size == 1 and hill.depths() == [0, 0, 0]
+  hill.tick()
+  expect hill.falls.is_empty() and hill.water[0] == Drops { rose: 1 }
+}
+
+test "basins fill, spill, merge, and then spill as one" {
+  var hill = fork()
+  hill.pour_in(5)
+  expect hill.depths() == [5, 0, 0]
+  hill.pour_in(6)
+  expect hill.depths() == [5, 4, 2] and not hill.pool_around(1).is_lake()
+  hill.pour_in(8)
+  expect hill.depths() == [5, 7, 7] and hill.pool_around(1).basins == [1, 2]
+  hill.pour_in(5)
+  expect hill.depths() == [5, 9, 9] and hill.gone == Drops { gold: 1 }
+}
+
+test "even a flood that tops every lip leaves by the lowest alone" {
+  var hill = fork()
+  hill.pour_in(20)
+  expect hill.stains[to_left] == Drops { gold: 15 }
+  expect hill.stains[to_right] == Drops {}
+}
+
+test "notching another lip or raising this one turns the stream, and the old stain stays" {
+  var hill = fork()
+  hill.pour_in(7)
+  (lip, change, spilled) = each((to_right, -3, 4), (to_left, 3, 1))
+  hill.carve(lip, change)
+  hill.pour_in(3)
+  expect hill.stains[to_left] == Drops { gold: 2 }
+  expect hill.stains[to_right] == Drops { gold: spilled }
+}
+
+test "a lake that's drained parts at its lip" {
+  var hill = fork()
+  hill.pour_in(23)
+  hill.carve(off_hill, -7)
+  hill.rest()
+  expect hill.depths() == [5, 4, 2] and hill.gone.total() == 12
+  expect not hill.pool_around(1).is_lake()
+}
+
+test "a rim that's built through a lake parts it, and a notch joins it again" {
+  var hill = fork()
+  hill.pour_in(19)
+  hill.carve(between, 10)
+  hill.pour_in(2)
+  expect hill.depths() == [5, 9, 7] and not hill.is_drowned(between)
+  hill.carve(between, -10)
+  hill.rest()
+  expect hill.depths() == [5, 8, 8] and hill.is_drowned(between)
+}
+
+test "a dam backs the water up into the basin above" {
+  var hill = fork()
+  hill.carve(off_hill, 21)
+  hill.pour_in(72)
+  expect hill.depths() == [10, 30, 30] and hill.gone.total() == 2
+}
