@@ -14,33 +14,38 @@ pub spec fn is_rearranged(before: [Drops], after: [Drops], basins: [Size]) -> Bo
     and every basin in 0..after.size { basins.has(basin) or after[basin] == before[basin] }
 }
 
-// Moves a lake toward one level. Drops that don't divide evenly go to the basin at `favored` in its
-// list, and then to the ones after that.
-pub fn level_out(stone: Stone, edit water: List<Drops>, lake: Pool, favored: Size, edit rng: Rng) {
+// Moves a lake toward one level. If its drops don't divide evenly, the first odd one goes to the
+// basin that's at `favored` in its list.
+pub fn level_out(stone: Stone, edit water: List<Drops>, lake: Pool, favored: Size?, edit rng: Rng) {
   proved require lake.lies_in(stone) and water.size == stone.floors.size
   claim is_rearranged(old water, water, lake.basins)
 
+  // The links form a tree. Spare drops are gathered toward its root, and then dealt back out.
   var spare = spare_drops(lake.basins.map(basin => level(stone, water, basin)), favored)
   for i, link in reverse lake.links {
     invariant is_rearranged(old water, water, lake.basins)
 
     (child, parent) = (lake.basins[i + 1], lake.basins[link.parent])
+    spare[link.parent] += spare[i + 1]
+    pour(stone, edit water, link.lip, child, parent, spare[i + 1], edit rng)
+  }
 
-    // By now this counts all the basins beyond the link, whose spare drops have no other way to go.
-    flow = spare[i + 1]
-    spare[link.parent] += flow
-    (from, to) = if flow > 0 { (child, parent) } else { (parent, child) }
-    pour(stone, edit water, link.lip, from, to, flow.abs(), edit rng)
+  for i, link in lake.links {
+    invariant is_rearranged(old water, water, lake.basins)
+
+    (child, parent) = (lake.basins[i + 1], lake.basins[link.parent])
+    pour(stone, edit water, link.lip, parent, child, -spare[i + 1], edit rng)
   }
 }
 
-// How far each level is above its even share.
-fn spare_drops(levels: [Int], favored: Size) -> List<Int> {
-  (share, left_over) = (levels.sum().floor_div(levels.size), levels.sum().floor_mod(levels.size))
-  List.filled_by(levels.size, i => {
-    extra = if (i - favored).floor_mod(levels.size) < left_over { 1 } else { 0 }
-    levels[i] - share - extra
-  })
+// How far each level is above its even share. The highest basins keep the odd drops, since one that
+// wandered could drown a lip and bare it again forever.
+fn spare_drops(levels: [Int], favored: Size?) -> List<Int> {
+  (share, odd_drops) = (levels.sum().floor_div(levels.size), levels.sum().floor_mod(levels.size))
+  queue = List.filled_by(levels.size, i => i).sorted_by(i => (favored != i, -levels[i]))
+  var spare = levels.map(height => height - share)
+  for i in queue[..odd_drops] { spare[i] -= 1 }
+  spare
 }
 
 // Moves up to `most` drops across a lip.

@@ -123,8 +123,13 @@ fn Hill.level_out(edit self, lake: Pool) {
   claim currents.is_rearranged(old @water, @water, lake.basins)
   claim identical(self, Hill { ..old self, water: @water, rng: @rng })
 
-  // With the odd drop at the outlet, a lake goes on spilling until it's exactly full.
-  favored = lake.lowest_outlet(@stone)?.member else 0
+  // An odd drop that could spill is drawn to the outlet, so a lake drains until it's exactly full.
+  var favored: Size? = none
+  if lake.lowest_outlet(@stone) is some(outlet) {
+    brim = @stone.heights[outlet.lip]
+    if lake.basins.any(basin => @level(basin) > brim) { favored = outlet.member }
+  }
+
   currents.level_out(@stone, edit @water, lake, favored, edit @rng)
   currents.stir(@stone, edit @water, lake, edit @rng)
 }
