@@ -7,11 +7,13 @@ import shading { Vec2, abs, sin, sqrt, vec2 }
 pub data Bowl { center: Vec2, radius: Vec2, stretch: F32, wall: F32, phase: F32 }
 
 // The y of the front of the rim.
-pub fn Bowl.front(self, x: F32) -> F32 {
-  across = (x - @center.x) / @radius.x
-  lopsided = 0.16 * sin(across * 2.6 + @phase)
+pub fn Bowl.front(self, x: F32) -> F32 { @center.y + @half_depth(x) * @bulge(x) }
+
+// How far the front reaches, compared with a plain oval's.
+pub fn Bowl.bulge(self, x: F32) -> F32 {
+  lopsided = 0.16 * sin((x - @center.x) / @radius.x * 2.6 + @phase)
   scallops = 0.15 * abs(sin((x - @center.x) * 3.4 + @phase * 3))
-  @center.y + @half_depth(x) * (0.9 + lopsided + scallops)
+  0.9 + lopsided + scallops
 }
 
 // The y of the back of the rim, which the bowls above usually hide.
@@ -30,4 +32,11 @@ pub fn Bowl.heart(self) -> Vec2 { @center + vec2(0, @radius.y * 0.36) }
 
 pub fn Bowl.covers(self, point: Vec2) -> Bool {
   abs(point.x - @center.x) < @radius.x and @back(point.x) <= point.y <= @foot(point.x)
+}
+
+// Roughly how far a point is outside the oval whose front is `reach` below the center.
+pub fn Bowl.outside(self, point: Vec2, reach: F32) -> F32 {
+  radius = vec2(@radius.x, if point.y > @center.y { reach } else { @radius.y * @stretch })
+  unit = (point - @center) / radius
+  (unit.length() - 1) * (unit.length() + 0.001) / ((unit / radius).length() + 0.001)
 }

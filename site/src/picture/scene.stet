@@ -1,0 +1,24 @@
+// Draws the world, from the back to the front.
+import browser
+import gpu
+import graphics { Frame }
+import shading { Camera2d, black }
+import ../world { World }
+import ./backdrop
+import ./basins { Basin }
+
+pub fn draw(world: World, canvas: HTMLCanvasElement, camera: Camera2d, time: F32) {
+  frame = Frame.new(canvas)
+  pixel_size = camera.size.y / F32(frame.height)
+  shapes = gpu.Buffer.of(world.terraces.bowls.reversed().map(bowl => Basin { bowl }))
+  frame.render_to_screen(black, (edit pass) => {
+    pass.camera = camera
+    pass.fill(pixel => backdrop.color_at(pixel.position_2d(), pixel_size, time))
+    pass.draw_quads(
+      shapes,
+      :premultiplied,
+      basin => basin.quad(),
+      (pixel, basin) => basin.color_at(pixel.position_2d(), pixel_size),
+    )
+  })
+}
