@@ -28,7 +28,7 @@ fn Bowl.half_depth(self, x: F32) -> F32 {
 }
 
 // The deepest spot, where the first drops gather.
-pub fn Bowl.heart(self) -> Vec2 { @center + vec2(0, @radius.y * 0.36) }
+pub fn Bowl.heart(self) -> Vec2 { vec2(@center.x, @front(@center.x) - @radius.y * 0.5) }
 
 pub fn Bowl.covers(self, point: Vec2) -> Bool {
   abs(point.x - @center.x) < @radius.x and @back(point.x) <= point.y <= @foot(point.x)

@@ -4,7 +4,7 @@ import shading { Vec2, abs, cos, mix, noise, sin, vec2 }
 import ./bowl { Bowl }
 
 // The size of the whole picture. A bowl is about two of these units wide.
-pub const extent = vec2(100, 54)
+pub const extent = vec2(88, 52)
 
 // `offset` chooses a part of the noise, so that no two hills are alike.
 pub data Land { offset: F32 }
@@ -13,14 +13,14 @@ pub data Land { offset: F32 }
 const bench_frequency: F32 = 0.85
 
 pub fn Land.skyline(self, x: F32) -> F32 {
-  flank = abs(x - extent.x / 2) / 41
-  3 + 25 * flank.pow(2.2) + 3 * noise(vec2(x * 0.11, @offset))
+  flank = abs(x - extent.x / 2) / 35
+  3.5 + 25 * flank.pow(2.2) + 3 * noise(vec2(x * 0.11, @offset))
 }
 
 // How far down the slope a point is. Its contours bulge toward the viewer, in lobes.
 pub fn Land.descent(self, point: Vec2) -> F32 {
   aside = point.x - extent.x / 2
-  point.y + 0.004 * aside * aside + 5.5 * noise(point * vec2(0.13, 0.07) + @offset)
+  point.y + 0.0055 * aside * aside + 5.5 * noise(point * vec2(0.13, 0.07) + @offset)
 }
 
 pub fn Land.floor(self, point: Vec2) -> Int {
@@ -34,6 +34,6 @@ pub fn Land.bowl_at(self, cleft: Vec2, edit rng: Rng) -> Bowl {
   (size, phase) = rng.float32_pair()
   half_width = mix(1.45, 0.95, steepness) * mix(0.75, 1.35, size * size)
   radius = vec2(half_width, 0.3 + half_width * 0.42)
-  wall = mix(0.1, 0.62, steepness * steepness)
+  wall = mix(0.12, 0.8, steepness * steepness)
   Bowl { center: cleft, radius, stretch: 1, wall, phase: phase * 40 }
 }

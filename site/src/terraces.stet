@@ -1,15 +1,18 @@
 // Lays out a hillside. Bowls grow from the summit down like fish scales, each in the highest cleft
 // that the earlier ones have left. Wherever one comes out from under another, they share a lip.
 import random { Rng }
-import shading { Vec2, vec2 }
+import shading { Vec2, clamp, vec2 }
 import ./bowl { Bowl }
 import ./land { Land }
 import ./rules/stone { Lip, Stone }
 
 pub const basin_count = 1000
 
+// A new lip stands about this many drops above its floor.
+pub const usual_rise = 22
+
 const columns_per_unit = 20
-const column_count = 100 * columns_per_unit
+const column_count = 88 * columns_per_unit
 const narrowest_lip = 4
 
 // Where a lip is in the picture: the stretch of its upper bowl's rim from `left` to `right`.
@@ -17,28 +20,48 @@ pub data Span { left: F32, right: F32 }
 
 pub fn Span.middle(self) -> F32 { (@left + @right) / 2 }
 
-// There's a bowl for each basin and a span for each lip. Earlier bowls cover later ones.
-pub data Terraces { bowls: List<Bowl>, spans: List<Span>, lips: List<Lip> }
+// There's a bowl for each basin and a span for each lip. Earlier bowls cover later ones. `shore` is
+// the land's descent where it meets the sea.
+pub data Terraces {
+  land: Land,
+  shore: F32 = 0,
+  bowls: List<Bowl> = [],
+  spans: List<Span> = [],
+  lips: List<Lip> = [],
+}
 
 // The lower edge of what has grown so far, in one thin column of the picture. It has a `bowl` if
 // that one's rim shows there.
 data Edge { y: F32, descent: F32, bowl: Size? }
 
 pub fn lay_out(edit rng: Rng) -> (Terraces, Stone) {
-  land = Land { offset: F32(rng.below(500)) }
-  var edges =
-    List.filled_by(column_count, column => edge_at(land, column, land.skyline(x_of(column)), none))
-  var terraces = Terraces { bowls: [], spans: [], lips: [] }
-  for _ in 0..basin_count {
-    bowl = land.bowl_at(highest_cleft(edges), edit rng)
-    terraces.grow(slide_out(bowl, edges), land, edit edges)
+  // About one hillside in seven has a bowl with no way down, and is grown again.
+  var terraces = grow_hillside(edit rng)
+  while Set.of(terraces.lips.map(lip => lip.upper)).size < basin_count {
+    terraces = grow_hillside(edit rng)
   }
 
-  terraces.add_lips(0, edges.map(edge => edge.bowl), none)
-  var stone = Stone(terraces.bowls.map(bowl => land.floor(bowl.center)))
-  for lip in terraces.lips { stone.add_lip(lip, 16 + rng.below(12)) }
+  var stone = Stone(terraces.bowls.map(bowl => terraces.land.floor(bowl.center)))
+  for lip in terraces.lips { stone.add_lip(lip, usual_rise - 6 + rng.below(12)) }
 
   (terraces, stone)
+}
+
+fn grow_hillside(edit rng: Rng) -> Terraces {
+  land = Land { offset: F32(rng.below(500)) }
+  var edges = List.filled_by(column_count, column => {
+    edge_at(land, column, land.skyline(x_of(column)), none)
+  })
+
+  var terraces = Terraces { land }
+  for _ in 0..basin_count {
+    bowl = land.bowl_at(highest_cleft(edges), edit rng)
+    terraces.grow(nestle(bowl, edges), edit edges)
+  }
+
+  terraces.shore = land.descent(highest_cleft(edges))
+  terraces.add_lips(0, edges.map(edge => edge.bowl), none)
+  terraces
 }
 
 fn x_of(column: Int) -> F32 { (F32(column) + 0.5) / columns_per_unit }
@@ -60,18 +83,29 @@ fn highest_cleft(edges: [Edge]) -> Vec2 {
   vec2(x_of(best), edges[best].y)
 }
 
-// Moves a bowl out of its cleft until its front is in the open, and stretches it to fill the gap.
-fn slide_out(bowl: Bowl, edges: [Edge]) -> Bowl {
-  reach = bowl.radius.x * 0.62
-  var shift: F32 = 0.1
-  for column in column_of(bowl.center.x - reach)..column_of(bowl.center.x + reach) {
-    shift = max(shift, edges[column].y + 0.26 - bowl.front(x_of(column)))
-  }
+// Tries a bowl in several places that cover its cleft, and keeps the one where it sits highest.
+fn nestle(bowl: Bowl, edges: [Edge]) -> Bowl {
+  tries = List.filled_by(9, i => {
+    aside = vec2(F32(i - 4) * 0.15 * bowl.radius.x, 0)
+    slide_out(Bowl { ..bowl, center: bowl.center + aside }, edges)
+  })
 
-  Bowl { ..bowl, center: bowl.center + vec2(0, shift), stretch: 1 + 1.5 * shift / bowl.radius.y }
+  tries.min_by(tried => (tried.center.y * 100).to_int_clamped()) else panic("there are nine tries")
 }
 
-fn Terraces.grow(edit self, bowl: Bowl, land: Land, edit edges: List<Edge>) {
+// Moves a bowl down until its front is in the open, and stretches it back to fill the gap.
+fn slide_out(bowl: Bowl, edges: [Edge]) -> Bowl {
+  reach = bowl.radius.x * 0.5
+  var shift: F32 = 0.1
+  for column in column_of(bowl.center.x - reach)..column_of(bowl.center.x + reach) {
+    shift = max(shift, edges[column].y + bowl.radius.y * 0.8 - bowl.front(x_of(column)))
+  }
+
+  stretch = clamp(1.6 * shift / bowl.radius.y, 0.8, 2.4)
+  Bowl { ..bowl, center: bowl.center + vec2(0, shift), stretch }
+}
+
+fn Terraces.grow(edit self, bowl: Bowl, edit edges: List<Edge>) {
   basin = @bowls.size
   @bowls.push(bowl)
   first = column_of(bowl.center.x - bowl.radius.x)
@@ -84,7 +118,7 @@ fn Terraces.grow(edit self, bowl: Bowl, land: Land, edit edges: List<Edge>) {
     above.push(if has_room { edge.bowl } else { none })
     if bowl.foot(x) > edge.y {
       rim: Size? = if bowl.front(x) > edge.y + 0.05 { basin } else { none }
-      edges[column] = edge_at(land, column, bowl.foot(x), rim)
+      edges[column] = edge_at(@land, column, bowl.foot(x), rim)
     }
   }
 

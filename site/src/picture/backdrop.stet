@@ -1,7 +1,8 @@
-// The evening sky, the far ridges, and the sea that the hill stands in.
+// The evening sky, the far ridges, the sea, and the wooded island that the terraces lie on.
 import shading {
   Rgb, Vec2, abs, exp, floor, fract, noise, random, saturate, sin, smoothstep, srgb, vec2, white,
 }
+import ../land { Land, extent }
 
 const horizon: F32 = 25
 
@@ -10,8 +11,45 @@ const twilight = srgb(0x474a80)
 const afterglow = srgb(0xeaa083)
 const ridge = srgb(0x252a52)
 const deep_sea = srgb(0x0c1830)
+const dark_leaves = srgb(0x0e1a29)
+const lit_leaves = srgb(0x35505a)
 
-pub fn color_at(point: Vec2, pixel_size: F32, time: F32) -> Rgb {
+// `shore` is the land's descent at the water's edge.
+pub fn color_at(land: Land, shore: F32, point: Vec2, pixel_size: F32, time: F32) -> Rgb {
+  offshore = land.descent(point) - shore + 0.6
+  depth_of_woods = point.y - treeline(land, point.x)
+  cover = saturate(min(depth_of_woods, -offshore) / pixel_size)
+  if cover >= 1 { return woods(point, pixel_size) }
+
+  reflection = smoothstep(0, 3, depth_of_woods - 2 * offshore) * smoothstep(9, 0, offshore)
+  open = sea_or_sky(point, pixel_size, time) * (1 - 0.7 * reflection * saturate(offshore * 99))
+  open.mix(dark_leaves, cover)
+}
+
+fn treeline(land: Land, x: F32) -> F32 {
+  spires = abs(fract(x * 1.3 + noise(vec2(x, 3))) - 0.5) * (0.5 + 2 * noise(vec2(x * 0.7, 7)))
+  land.skyline(x * 0.86 + extent.x * 0.07) - 2.2 + spires
+}
+
+// Rows of firs, each in front of the one above.
+fn woods(point: Vec2, pixel_size: F32) -> Rgb {
+  var color = dark_leaves
+  for step in 0..3 {
+    row = floor(point.y / 0.6) + F32(step - 2)
+    along = point.x + row * 0.618
+    seed = (floor(along) + row * 977).to_int_clamped(-1_000_000, 1_000_000)
+    (aside, below_tip) = (fract(along) - 0.5, point.y - (row + random(seed)) * 0.6)
+    light = saturate(1 - below_tip * 0.85) * (0.6 - aside) * (0.25 + 0.75 * random(seed + 5))
+    color = color.mix(
+      dark_leaves.mix(lit_leaves, light),
+      saturate((below_tip * 0.36 - abs(aside)) / pixel_size),
+    )
+  }
+
+  color
+}
+
+fn sea_or_sky(point: Vec2, pixel_size: F32, time: F32) -> Rgb {
   below = point.y - horizon
   if below < 0 {
     return scenery(point, pixel_size) + white * starlight(point, pixel_size, time)

@@ -10,10 +10,11 @@ import ./basins { Basin }
 pub fn draw(world: World, canvas: HTMLCanvasElement, camera: Camera2d, time: F32) {
   frame = Frame.new(canvas)
   pixel_size = camera.size.y / F32(frame.height)
+  (land, shore) = (world.terraces.land, world.terraces.shore)
   shapes = gpu.Buffer.of(world.terraces.bowls.reversed().map(bowl => Basin { bowl }))
   frame.render_to_screen(black, (edit pass) => {
     pass.camera = camera
-    pass.fill(pixel => backdrop.color_at(pixel.position_2d(), pixel_size, time))
+    pass.fill(pixel => backdrop.color_at(land, shore, pixel.position_2d(), pixel_size, time))
     pass.draw_quads(
       shapes,
       :premultiplied,
