@@ -1,12 +1,13 @@
-// The page, which draws the world on each frame.
+// The page, which moves and draws the world on each frame.
 import browser
 import gpu
 import graphics
 import shading { Camera2d, vec2 }
 import ./land { extent }
 import ./picture/scene
-import ./world { World }
+import ./world { World, ticks_per_second }
 
+var world = World(1)
 var screen: HTMLCanvasElement? = none
 var has_gpu: Bool? = none
 
@@ -26,12 +27,21 @@ task find_gpu {
 task animate {
   run while @has_gpu == true and @screen is some(canvas)
 
-  world = World(1)
+  var last_frame = await Window.next_frame(), unspent = 0.0
   loop {
     now = await Window.next_frame()
+
+    // A hidden tab gets no frames, so the gap is limited.
+    unspent += min((now - last_frame) / 1000.0, 0.25) * F64(ticks_per_second)
+    last_frame = now
+    while unspent >= 1.0 {
+      @world.tick()
+      unspent -= 1.0
+    }
+
     graphics.resize_to_display(canvas)
     size = vec2(extent.x, extent.x * F32(canvas.height) / F32(max(canvas.width, 1)))
-    scene.draw(world, canvas, Camera2d { top_left: (extent - size) / 2, size }, F32(now / 1000.0))
+    scene.draw(@world, canvas, Camera2d { top_left: (extent - size) / 2, size }, F32(now / 1000.0))
   }
 }
 

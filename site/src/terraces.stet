@@ -149,3 +149,17 @@ pub fn Terraces.spout(self, lip: Size) -> Vec2 {
 pub fn Terraces.basin_at(self, point: Vec2) -> Size? {
   @bowls.find_where(bowl => bowl.covers(point))
 }
+
+pub fn Terraces.nearest_basin(self, point: Vec2) -> Size {
+  nearest(@bowls.map(bowl => (bowl.heart() - point).length()))
+}
+
+// The position of the least of these distances.
+fn nearest(distances: [F32]) -> Size {
+  var best: Size = 0
+  for i, distance in distances {
+    if distance < distances[best] { best = i }
+  }
+
+  best
+}

@@ -6,12 +6,23 @@ import shading { Camera2d, black }
 import ../world { World }
 import ./backdrop
 import ./basins { Basin }
+import ./tints
+
+fn look_of(world: World, basin: Size) -> Basin {
+  water = world.hill.water[basin]
+  Basin {
+    bowl: world.terraces.bowls[basin],
+    depth: F32(water.total()),
+    tint: tints.of_drops(water),
+  }
+}
 
 pub fn draw(world: World, canvas: HTMLCanvasElement, camera: Camera2d, time: F32) {
   frame = Frame.new(canvas)
   pixel_size = camera.size.y / F32(frame.height)
   (land, shore) = (world.terraces.land, world.terraces.shore)
-  shapes = gpu.Buffer.of(world.terraces.bowls.reversed().map(bowl => Basin { bowl }))
+  shapes =
+    gpu.Buffer.of(List.filled_by(world.hill.water.size, basin => look_of(world, basin)).reversed())
   frame.render_to_screen(black, (edit pass) => {
     pass.camera = camera
     pass.fill(pixel => backdrop.color_at(land, shore, pixel.position_2d(), pixel_size, time))
@@ -19,7 +30,7 @@ pub fn draw(world: World, canvas: HTMLCanvasElement, camera: Camera2d, time: F32
       shapes,
       :premultiplied,
       basin => basin.quad(),
-      (pixel, basin) => basin.color_at(pixel.position_2d(), pixel_size),
+      (pixel, basin) => basin.color_at(pixel.position_2d(), pixel_size, time),
     )
   })
 }
