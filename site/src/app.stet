@@ -1,13 +1,11 @@
-// The page, which moves and draws the world on each frame.
+// The page: a canvas that's drawn on each frame, and the controls that lie over it.
 import browser
 import gpu
-import graphics
-import shading { Camera2d, vec2 }
-import ./land { extent }
-import ./picture/scene
-import ./world { World, ticks_per_second }
+import extra/gestures
+import extra/zoomable/buttons
+import ./camera
+import ./play
 
-var world = World(1)
 var screen: HTMLCanvasElement? = none
 var has_gpu: Bool? = none
 
@@ -27,31 +25,36 @@ task find_gpu {
 task animate {
   run while @has_gpu == true and @screen is some(canvas)
 
-  var last_frame = await Window.next_frame(), unspent = 0.0
+  var last_frame = await Window.next_frame()
   loop {
     now = await Window.next_frame()
 
     // A hidden tab gets no frames, so the gap is limited.
-    unspent += min((now - last_frame) / 1000.0, 0.25) * F64(ticks_per_second)
+    play.pass_time(min((now - last_frame) / 1000.0, 0.25))
     last_frame = now
-    while unspent >= 1.0 {
-      @world.tick()
-      unspent -= 1.0
-    }
-
-    graphics.resize_to_display(canvas)
-    size = vec2(extent.x, extent.x * F32(canvas.height) / F32(max(canvas.width, 1)))
-    scene.draw(@world, canvas, Camera2d { top_left: (extent - size) / 2, size }, F32(now / 1000.0))
+    play.draw(canvas)
   }
 }
 
 view Page() {
+  live scale = play.camera.zoom.scale
+
   <main class="dark">
     <canvas
       role="img"
-      aria-label="A hillside of stone basins"
+      aria-label="A hillside of stone basins, down which colored water spills."
       on.mount={@screen = element}
+      on.pointerdown={play.press(event)}
+      on.pointermove={play.move(event)}
+      on.pointerup={play.lift(event)}
+      on.pointercancel={play.cancel(event)}
+      on.wheel.prevent={play.move_view(gestures.wheel(event, always_zooms: true))}
     ></canvas>
+    <buttons.Buttons
+      can_zoom_in={@scale < camera.closest}
+      can_zoom_out={@scale > 1.0}
+      on.zoom={play.zoom_by(value)}
+    />
     if @has_gpu == false {
       <p class="alert" role="alert">"This page needs a browser that has WebGPU."</p>
     }

@@ -3,7 +3,7 @@ import browser
 import gpu
 import graphics { Frame }
 import shading { Camera2d, black }
-import ../world { World }
+import ../world { World, ticks_per_second }
 import ./backdrop
 import ./basins { Basin }
 import ./tints
@@ -17,7 +17,10 @@ fn look_of(world: World, basin: Size) -> Basin {
   }
 }
 
-pub fn draw(world: World, canvas: HTMLCanvasElement, camera: Camera2d, time: F32) {
+// `part_tick` is how far the world has gone toward its next tick.
+pub fn draw(world: World, canvas: HTMLCanvasElement, camera: Camera2d, part_tick: F32) {
+  // An F32 can't count a day's ticks finely enough, so the ripples start over each hour.
+  time = (F32(world.hill.ticks % (3600 * ticks_per_second)) + part_tick) / ticks_per_second
   frame = Frame.new(canvas)
   pixel_size = camera.size.y / F32(frame.height)
   (land, shore) = (world.terraces.land, world.terraces.shore)
