@@ -3,12 +3,14 @@ import browser
 import graphics
 import extra/gestures { Motion }
 import ./camera { Camera }
+import ./picture/looks { Looks }
 import ./picture/scene
 import ./world { World, ticks_per_second }
 
 pub var world = World(1)
 pub var camera = Camera()
 
+var looks = Looks(@world)
 var pointers = gestures.Pointers()
 
 // The part of a tick that has passed since the last whole one.
@@ -20,12 +22,14 @@ pub fn pass_time(seconds: F64) {
     @world.tick()
     @unspent -= 1.0
   }
+
+  @looks.follow(@world, F32(seconds))
 }
 
 pub fn draw(canvas: HTMLCanvasElement) {
   graphics.resize_to_display(canvas)
   @camera.resize(F64(canvas.client_width), F64(canvas.client_height))
-  scene.draw(@world, canvas, @camera.in_view(), F32(@unspent))
+  scene.draw(@world, @looks, canvas, @camera.in_view(), F32(@unspent))
 }
 
 pub fn move_view(motion: Motion) { @camera.follow(motion) }

@@ -20,8 +20,8 @@ pub data Span { left: F32, right: F32 }
 
 pub fn Span.middle(self) -> F32 { (@left + @right) / 2 }
 
-// There's a bowl for each basin and a span for each lip. Earlier bowls cover later ones. `shore` is
-// the land's descent where it meets the sea.
+// There's a bowl for each basin and a span for each lip. Earlier bowls cover later ones, and the
+// lips are in the order of their upper bowls. `shore` is the land's descent where it meets the sea.
 pub data Terraces {
   land: Land,
   shore: F32 = 0,
@@ -41,7 +41,7 @@ pub fn lay_out(edit rng: Rng) -> (Terraces, Stone) {
     terraces = grow_hillside(edit rng)
   }
 
-  var stone = Stone(terraces.bowls.map(bowl => terraces.land.floor(bowl.center)))
+  var stone = Stone(terraces.floors())
   for lip in terraces.lips { stone.add_lip(lip, usual_rise - 6 + rng.below(12)) }
 
   (terraces, stone)
@@ -61,7 +61,26 @@ fn grow_hillside(edit rng: Rng) -> Terraces {
 
   terraces.shore = land.descent(highest_cleft(edges))
   terraces.add_lips(0, edges.map(edge => edge.bowl), none)
-  terraces
+  order = List.filled_by(terraces.lips.size, id => id).sorted_by(id => terraces.lips[id].upper)
+  Terraces {
+    ..terraces,
+    lips: order.map(id => terraces.lips[id]),
+    spans: order.map(id => terraces.spans[id]),
+  }
+}
+
+// Floors follow the land, but a basin that's drawn below a tall wall is never above the one behind
+// it.
+fn Terraces.floors(self) -> List<Int> {
+  var floors = @bowls.map(bowl => @land.floor(bowl.center))
+  for id, lip in @lips {
+    lower = lip.lower else continue
+    if @landing(id).y - @spout(id).y > 0.3 {
+      floors[lower] = min(floors[lower], floors[lip.upper] - 12)
+    }
+  }
+
+  floors
 }
 
 fn x_of(column: Int) -> F32 { (F32(column) + 0.5) / columns_per_unit }
@@ -143,6 +162,12 @@ fn Terraces.add_lips(edit self, first: Int, above: [Size?], lower: Size?) {
 pub fn Terraces.spout(self, lip: Size) -> Vec2 {
   x = @spans[lip].middle()
   vec2(x, @bowls[@lips[lip].upper].front(x))
+}
+
+// The point at the foot of the wall below a lip.
+pub fn Terraces.landing(self, lip: Size) -> Vec2 {
+  x = @spans[lip].middle()
+  vec2(x, @bowls[@lips[lip].upper].foot(x))
 }
 
 // The basin that's seen at this point.

@@ -1,39 +1,54 @@
 // Draws the world, from the back to the front.
 import browser
 import gpu
-import graphics { Frame }
-import shading { Camera2d, black }
+import graphics { Frame, RenderPass }
+import shading { Camera2d, Quad, black, smoothstep }
 import ../world { World, ticks_per_second }
 import ./backdrop
-import ./basins { Basin }
-import ./tints
+import ./looks { Looks }
 
-fn look_of(world: World, basin: Size) -> Basin {
-  water = world.hill.water[basin]
-  Basin {
-    bowl: world.terraces.bowls[basin],
-    depth: F32(water.total()),
-    tint: tints.of_drops(water),
-  }
-}
+const glow_reach: F32 = 2.2
 
 // `part_tick` is how far the world has gone toward its next tick.
-pub fn draw(world: World, canvas: HTMLCanvasElement, camera: Camera2d, part_tick: F32) {
+pub fn draw(
+  world: World,
+  looks: Looks,
+  canvas: HTMLCanvasElement,
+  camera: Camera2d,
+  part_tick: F32,
+) {
   // An F32 can't count a day's ticks finely enough, so the ripples start over each hour.
   time = (F32(world.hill.ticks % (3600 * ticks_per_second)) + part_tick) / ticks_per_second
   frame = Frame.new(canvas)
   pixel_size = camera.size.y / F32(frame.height)
   (land, shore) = (world.terraces.land, world.terraces.shore)
-  shapes =
-    gpu.Buffer.of(List.filled_by(world.hill.water.size, basin => look_of(world, basin)).reversed())
   frame.render_to_screen(black, (edit pass) => {
     pass.camera = camera
     pass.fill(pixel => backdrop.color_at(land, shore, pixel.position_2d(), pixel_size, time))
-    pass.draw_quads(
-      shapes,
-      :premultiplied,
-      basin => basin.quad(),
-      (pixel, basin) => basin.color_at(pixel.position_2d(), pixel_size, time),
-    )
+    draw_terraces(edit pass, looks, pixel_size, time)
+    draw_glow(edit pass, looks)
   })
+}
+
+fn draw_terraces(edit pass: RenderPass, looks: Looks, pixel_size: F32, time: F32) {
+  spillways = gpu.Buffer.of(looks.spillways)
+  pass.draw_quads(
+    gpu.Buffer.of(looks.basins.reversed()),
+    :premultiplied,
+    basin => basin.quad(),
+    (pixel, basin) => basin.color_at(spillways.items(), pixel.position_2d(), pixel_size, time),
+  )
+}
+
+// Each pool casts a little of its color on the stone around it.
+fn draw_glow(edit pass: RenderPass, looks: Looks) {
+  pass.draw_quads(
+    gpu.Buffer.of(looks.basins.filter(basin => basin.depth > 1)),
+    :add,
+    basin => Quad.square(basin.bowl.heart(), glow_reach),
+    (pixel, basin) => {
+      nearness = smoothstep(glow_reach, 0, (pixel.position_2d() - basin.bowl.heart()).length())
+      basin.tint.with_alpha(0.055 * nearness * min(basin.depth / 16, 1))
+    },
+  )
 }
