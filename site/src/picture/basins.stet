@@ -125,5 +125,5 @@ fn ripples(point: Vec2, time: F32) -> F32 {
 
 fn streaming(stream: Rgba, point: Vec2, time: F32) -> Rgba {
   foam = noise(vec2(point.x * 30, point.y * 4 - time * 7))
-  stream.mix(white.opaque() * stream.a, 0.5 * foam * foam)
+  stream.mix(white.opaque() * stream.a, 0.4 * foam * foam) * 0.8
 }

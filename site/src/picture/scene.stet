@@ -5,7 +5,11 @@ import graphics { Frame, RenderPass }
 import shading { Camera2d, Quad, black, smoothstep }
 import ../world { World, ticks_per_second }
 import ./backdrop
+import ./droplets { Droplet }
 import ./looks { Looks }
+import ./plumes { Plume }
+import ./tints
+import ./vents { Vent }
 
 const glow_reach: F32 = 2.2
 
@@ -25,8 +29,11 @@ pub fn draw(
   frame.render_to_screen(black, (edit pass) => {
     pass.camera = camera
     pass.fill(pixel => backdrop.color_at(land, shore, pixel.position_2d(), pixel_size, time))
+    draw_plumes(edit pass, world, looks, time)
     draw_terraces(edit pass, looks, pixel_size, time)
     draw_glow(edit pass, looks)
+    draw_falls(edit pass, world, pixel_size, part_tick)
+    draw_springs(edit pass, world, pixel_size, time)
   })
 }
 
@@ -50,5 +57,53 @@ fn draw_glow(edit pass: RenderPass, looks: Looks) {
       nearness = smoothstep(glow_reach, 0, (pixel.position_2d() - basin.bowl.heart()).length())
       basin.tint.with_alpha(0.055 * nearness * min(basin.depth / 16, 1))
     },
+  )
+}
+
+fn draw_plumes(edit pass: RenderPass, world: World, looks: Looks, time: F32) {
+  var shown = List<Plume>()
+  for id, spillway in looks.spillways {
+    if spillway.flow > 0.01 and world.terraces.lips[id].lower is none {
+      color = looks.basins[world.terraces.lips[id].upper].tint
+      shown.push(Plume {
+        position: world.terraces.landing(id),
+        color,
+        strength: min(spillway.flow * 3, 1),
+      })
+    }
+  }
+
+  pass.draw_quads(
+    gpu.Buffer.of(shown),
+    :alpha,
+    plume => plume.quad(),
+    (pixel, plume) => plume.color_at(pixel.position_2d(), time),
+  )
+}
+
+fn draw_springs(edit pass: RenderPass, world: World, pixel_size: F32, time: F32) {
+  shown = world.springs.map(spring => Vent {
+    position: world.terraces.bowls[spring.basin].heart(),
+    color: tints.of_dye(spring.dye),
+  })
+
+  pass.draw_quads(
+    gpu.Buffer.of(shown),
+    :premultiplied,
+    vent => vent.quad(),
+    (pixel, vent) => vent.color_at(pixel.position_2d(), pixel_size, time),
+  )
+}
+
+fn draw_falls(edit pass: RenderPass, world: World, pixel_size: F32, part_tick: F32) {
+  shown = world.hill.falls.map(fall => {
+    Droplet(fall, world.terraces, F32(fall.lands_at - world.hill.ticks) - part_tick)
+  })
+
+  pass.draw_quads(
+    gpu.Buffer.of(shown),
+    :alpha,
+    droplet => droplet.quad(),
+    (pixel, droplet) => droplet.color_at(pixel.position_2d(), pixel_size),
   )
 }
