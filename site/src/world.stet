@@ -1,6 +1,7 @@
 // A hill and its springs, with a place in the picture for each of their parts.
 import random { Rng }
 import shading { vec2 }
+import ./crust { Crust }
 import ./rules/drops { Dye }
 import ./rules/hill { Hill }
 import ./terraces { Terraces }
@@ -31,6 +32,8 @@ pub type World {
   pub readonly terraces: Terraces,
   pub readonly hill: Hill,
   pub readonly springs: List<Spring>,
+  pub grows_crust: Bool = true,
+  crust: Crust,
 }
 
 pub fn World.new(seed: Int) -> World {
@@ -44,7 +47,8 @@ pub fn World.new(seed: Int) -> World {
     hill.tick()
   }
 
-  var world = World { terraces: layout, hill, springs }
+  crust = Crust(layout.lips.size)
+  var world = World { terraces: layout, hill, springs, crust }
   for _ in 0..10 * ticks_per_second { world.tick() }
   world
 }
@@ -55,4 +59,5 @@ pub fn World.tick(edit self) {
   }
 
   @hill.tick()
+  if @grows_crust { @crust.grow(edit @hill) }
 }

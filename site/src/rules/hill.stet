@@ -48,6 +48,13 @@ pub fn Hill.is_drowned(self, lip: Size) -> Bool { pools.is_drowned(@stone, @wate
 
 pub fn Hill.pool_around(self, basin: Size) -> Pool { Pool.around(@stone, @water, basin) }
 
+// The lip of each drop that spilled in the last tick.
+pub fn Hill.just_crossed(self) -> List<Size> {
+  @falls.filter_map(fall => {
+    if fall.lands_at == @ticks + fall_ticks and fall.source is :lip(lip) { some(lip) } else { none }
+  })
+}
+
 // Tosses one drop into a basin, as a spring does.
 pub fn Hill.release(edit self, basin: Size, dye: Dye) {
   require basin < @water.size

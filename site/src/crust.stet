@@ -1,0 +1,43 @@
+// Running water leaves mineral on the lips that it crosses. So a spillway slowly rises until
+// another is lower, and streams wander over the hill by themselves. A lip that has grown too tall
+// breaks.
+import ./rules/hill { Hill }
+
+// A lip rises by `growth` each time that this many more drops have spilled over it.
+const drops_per_layer = 450
+const growth = 2
+
+// A lip that grows to this rise breaks down to `broken_rise`. One that's built higher stays as it
+// is.
+const breaking_rise = 40
+const broken_rise = 17
+
+// `drops_until_layer` has a countdown for each lip.
+pub type Crust { drops_until_layer: List<Int> }
+
+// The countdowns are staggered, or all the lips of a stream would rise at once.
+pub fn Crust.new(lip_count: Size) -> Crust {
+  Crust {
+    drops_until_layer: List.filled_by(
+      lip_count,
+      lip => drops_per_layer - lip * 61 % drops_per_layer,
+    ),
+  }
+}
+
+// Call this after each tick of the hill.
+pub fn Crust.grow(edit self, edit hill: Hill) {
+  for lip in hill.just_crossed() {
+    @drops_until_layer[lip] -= 1
+    if @drops_until_layer[lip] == 0 {
+      @drops_until_layer[lip] = drops_per_layer
+      rise = hill.stone.rise(lip)
+      hill.carve(lip, after_layer(rise) - rise)
+    }
+  }
+}
+
+fn after_layer(rise: Int) -> Int {
+  if rise >= breaking_rise { return rise }
+  if rise + growth >= breaking_rise { broken_rise } else { rise + growth }
+}
