@@ -5,6 +5,7 @@ import extra/gestures
 import extra/zoomable/buttons
 import ./camera
 import ./play
+import ./toolbar { Toolbar }
 
 var screen: HTMLCanvasElement? = none
 var has_gpu: Bool? = none
@@ -43,13 +44,18 @@ view Page() {
     <canvas
       role="img"
       aria-label="A hillside of stone basins, down which colored water spills."
+      class.carves={play.hand.lip is not none}
+      class.holds={play.hand.grip is :carrying(_) | :panning}
       on.mount={@screen = element}
       on.pointerdown={play.press(event)}
       on.pointermove={play.move(event)}
       on.pointerup={play.lift(event)}
       on.pointercancel={play.cancel(event)}
+      on.pointerleave={play.leave(event)}
+      on.contextmenu={event.prevent_default()}
       on.wheel.prevent={play.move_view(gestures.wheel(event, always_zooms: true))}
     ></canvas>
+    <Toolbar/>
     <buttons.Buttons
       can_zoom_in={@scale < camera.closest}
       can_zoom_out={@scale > 1.0}

@@ -3,12 +3,14 @@ import browser
 import graphics
 import extra/gestures { Motion }
 import ./camera { Camera }
+import ./hand { Hand, Tool }
 import ./picture/looks { Looks }
 import ./picture/scene
 import ./world { World, ticks_per_second }
 
 pub var world = World(1)
 pub var camera = Camera()
+pub var hand = Hand()
 
 var looks = Looks(@world)
 var pointers = gestures.Pointers()
@@ -23,7 +25,9 @@ pub fn pass_time(seconds: F64) {
     @unspent -= 1.0
   }
 
+  @hand.pass_time(seconds, edit @world)
   @looks.follow(@world, F32(seconds))
+  @looks.aim_at(@hand.lip)
 }
 
 pub fn draw(canvas: HTMLCanvasElement) {
@@ -38,12 +42,40 @@ pub fn zoom_by(scale: F64) {
   move_view(Motion { x: @camera.width / 2.0, y: @camera.height / 2.0, scale })
 }
 
-pub fn press(event: PointerEvent) { @pointers.press(event) }
+// ## The pointer
 
-pub fn move(event: PointerEvent) {
-  if @pointers.move(event) is some(motion) { move_view(motion) }
+pub fn choose(tool: Tool) { @hand.choose(tool, @world) }
+
+// A second finger, or any button but the main one, moves the view whatever the tool is.
+pub fn press(event: PointerEvent) {
+  @pointers.press(event)
+  if event.button == 0 and @pointers.count() == 1 {
+    @hand.press(@camera.point_under(event.x, event.y), @world)
+  } else {
+    @hand.start_panning()
+  }
 }
 
-pub fn lift(event: PointerEvent) { @pointers.lift(event) }
+pub fn move(event: PointerEvent) {
+  if @pointers.count() > 0 {
+    motion = @pointers.move(event) else return
+    if @hand.grip == :panning { move_view(motion) }
+  }
 
-pub fn cancel(event: PointerEvent) { @pointers.cancel(event) }
+  @hand.move(@camera.point_under(event.x, event.y), edit @world)
+}
+
+pub fn lift(event: PointerEvent) {
+  was_tap = @pointers.lift(event)
+  if @pointers.count() == 0 { @hand.lift(was_tap, edit @world) }
+}
+
+pub fn cancel(event: PointerEvent) {
+  @pointers.cancel(event)
+  @hand.leave()
+}
+
+// A finger leaves whenever it lifts, and what it last touched should stay picked out.
+pub fn leave(event: PointerEvent) {
+  if not event.touch { @hand.leave() }
+}

@@ -176,14 +176,24 @@ pub fn Terraces.basin_at(self, point: Vec2) -> Size? {
 }
 
 pub fn Terraces.nearest_basin(self, point: Vec2) -> Size {
-  nearest(@bowls.map(bowl => (bowl.heart() - point).length()))
+  if @basin_at(point) is some(basin) { return basin }
+  var best: Size = 0
+  for basin, bowl in @bowls {
+    if (bowl.center - point).length() < (@bowls[best].center - point).length() { best = basin }
+  }
+
+  best
 }
 
-// The position of the least of these distances.
-fn nearest(distances: [F32]) -> Size {
-  var best: Size = 0
-  for i, distance in distances {
-    if distance < distances[best] { best = i }
+// The lip whose stretch of rim or wall is nearest to a point, if any is within reach.
+pub fn Terraces.lip_near(self, point: Vec2, reach: F32) -> Size? {
+  var best: Size? = none, least = reach
+  for lip, span in @spans {
+    x = clamp(point.x, span.left, span.right)
+    if (x - point.x).abs() >= least { continue }
+    bowl = @bowls[@lips[lip].upper]
+    distance = (vec2(x, clamp(point.y, bowl.front(x), bowl.foot(x))) - point).length()
+    if distance < least { (best, least) = (lip, distance) }
   }
 
   best

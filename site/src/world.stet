@@ -1,6 +1,6 @@
 // A hill and its springs, with a place in the picture for each of their parts.
 import random { Rng }
-import shading { vec2 }
+import shading { Vec2, vec2 }
 import ./crust { Crust }
 import ./rules/drops { Dye }
 import ./rules/hill { Hill }
@@ -60,4 +60,29 @@ pub fn World.tick(edit self) {
 
   @hill.tick()
   if @grows_crust { @crust.grow(edit @hill) }
+}
+
+pub fn World.carve(edit self, lip: Size, change: Int) { @hill.carve(lip, change) }
+
+// Where a spring is in the picture.
+pub fn World.mouth(self, spring: Size) -> Vec2 {
+  @terraces.bowls[@springs[spring].basin].heart() - vec2(0, 0.42)
+}
+
+pub fn World.spring_at(self, point: Vec2) -> Size? {
+  for spring in 0..@springs.size {
+    if (@mouth(spring) + vec2(0, 0.1) - point).length() < 0.7 { return spring }
+  }
+
+  none
+}
+
+// Moves a spring to the basin that's nearest to a point, unless that one has a spring already.
+pub fn World.move_spring(edit self, spring: Size, point: Vec2) {
+  basin = @terraces.nearest_basin(point)
+  if not @springs.any(other => other.basin == basin) { @springs[spring].basin = basin }
+}
+
+pub fn World.change_dye(edit self, spring: Size) {
+  @springs[spring].dye = Dye.all[(Int(@springs[spring].dye) + 1) % Dye.all.size]
 }

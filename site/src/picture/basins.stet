@@ -66,6 +66,11 @@ pub fn Basin.color_at(self, lips: [Spillway], point: Vec2, pixel_size: F32, time
   flood = (lake * (1 - surface) + (sunken + surface) * rim.lake.a).with_alpha(rim.lake.a)
   color = cover(color, flood * smoothstep(-0.6, -0.3, past_crest))
 
+  // The lip that a tool is on has a white line along it, with dark edges.
+  off_line = abs(past_crest + 0.06) - max(0.04, pixel_size * 1.2)
+  marker = shadow.mix(white, inside(off_line, pixel_size))
+  color = color.mix(marker, rim.aim * inside(off_line - max(0.035, pixel_size * 1.5), pixel_size))
+
   shade = smoothstep(shadow_reach, -0.1, past_foot) * @is_in_front(point) * (1 - rim.lake.a)
   (shadow.opaque() * shade * 0.65).mix(color.opaque(), inside(past_foot, pixel_size))
 }

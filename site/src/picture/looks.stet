@@ -6,7 +6,11 @@ import ./basins { Basin }
 import ./rims { Spillway }
 import ./tints
 
-pub type Looks { pub readonly basins: List<Basin>, pub readonly spillways: List<Spillway> }
+pub type Looks {
+  pub readonly basins: List<Basin>,
+  pub readonly spillways: List<Spillway>,
+  aimed: Size? = none,
+}
 
 pub fn Looks.new(world: World) -> Looks {
   lips = world.terraces.lips
@@ -28,6 +32,13 @@ pub fn Looks.follow(edit self, world: World, seconds: F32) {
   @follow_basins(world, ease)
   @follow_lips(world, ease)
   @follow_falls(world, ease)
+}
+
+// Picks out the lip that a tool would strike.
+pub fn Looks.aim_at(edit self, lip: Size?) {
+  if @aimed is some(id) { @spillways[id].aim = 0 }
+  if lip is some(id) { @spillways[id].aim = 1 }
+  @aimed = lip
 }
 
 fn Looks.follow_basins(edit self, world: World, ease: F32) {

@@ -3,13 +3,14 @@ import shading { Rgb, Rgba, abs, black, smoothstep, transparent }
 import ../terraces { Span }
 
 // One lip as it's shown. `lift` is how far it has been built up, in the picture's units, or notched
-// if that's negative. `drowned` and `flow` go from 0 to 1. `beyond` is the water on its far side,
-// `stream` the water that's crossing it, and the stain's alpha is its strength.
+// if that's negative. `drowned`, `flow` and `aim` go from 0 to 1. `beyond` is the water on its far
+// side, `stream` the water that's crossing it, and the stain's alpha is its strength.
 pub data Spillway {
   span: Span,
   lift: F32 = 0,
   drowned: F32 = 0,
   flow: F32 = 0,
+  aim: F32 = 0,
   beyond: Rgb = black,
   stream: Rgb = black,
   stain: Rgba = transparent,
@@ -18,6 +19,7 @@ pub data Spillway {
 // What the lips add up to at one x of a rim. Its colors are premultiplied.
 pub data Rim {
   lift: F32 = 0,
+  aim: F32 = 0,
   lake: Rgba = transparent,
   stream: Rgba = transparent,
   stain: Rgba = transparent,
@@ -31,6 +33,7 @@ pub fn Rim.add(edit self, lip: Spillway, x: F32, fallen: F32) {
   notch = smoothstep(0.24, 0.1, aside)
   @lift += lip.lift
     * (if lip.lift > 0 { smoothstep(half_width + 0.16, half_width - 0.12, aside) } else { notch })
+  @aim += lip.aim * smoothstep(half_width + 0.12, half_width + 0.08, aside)
   @lake = @lake.mix(lip.beyond.opaque(), lip.drowned * whole_span)
   @stream = @stream.mix(
     lip.stream.opaque(),

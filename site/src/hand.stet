@@ -1,0 +1,107 @@
+// What the pointer does to the world. Positions are in the picture's units.
+import shading { Vec2 }
+import ./world { World }
+
+// One stroke makes a new lip the lowest in its rim, or the highest.
+pub table Tool | label: Str | stroke: Int {
+  notch        | "Notch"    | -12
+  raise        | "Raise"    | 12
+  look         | "Look"     | 0
+}
+
+// A press takes the nearest rim, but a drag takes only those that it passes right over.
+const press_reach: F32 = 0.9
+const drag_reach: F32 = 0.08
+
+// The first stroke waits a moment, in case a second finger is on its way to pinch.
+const first_stroke_seconds = 0.12
+const stroke_seconds = 0.5
+
+// A `poised` tool hasn't made its first stroke yet.
+pub type Grip = empty | poised | carving | carrying(spring: Size) | panning
+
+// `lip` is the one that the tool is on, and `wait` is the seconds until its next stroke.
+pub type Hand {
+  pub readonly tool: Tool = :notch,
+  pub readonly position: Vec2? = none,
+  pub readonly grip: Grip = :empty,
+  pub readonly lip: Size? = none,
+  wait: F64 = 0.0,
+}
+
+pub fn Hand.new() -> Hand { Hand {} }
+
+pub fn Hand.choose(edit self, tool: Tool, world: World) {
+  @tool = tool
+  @let_go(world)
+}
+
+pub fn Hand.press(edit self, point: Vec2, world: World) {
+  @hover(point, world)
+  @wait = first_stroke_seconds
+  @grip = if world.spring_at(point) is some(spring) {
+    :carrying(spring)
+  } else if @lip is none {
+    :panning
+  } else {
+    :poised
+  }
+}
+
+pub fn Hand.move(edit self, point: Vec2, edit world: World) {
+  match @grip {
+    :empty => @hover(point, world)
+    :poised | :carving => @drag(point, edit world)
+    :carrying(spring) => world.move_spring(spring, point)
+    :panning => {}
+  }
+
+  @position = point
+}
+
+pub fn Hand.pass_time(edit self, seconds: F64, edit world: World) {
+  if @grip is not :poised | :carving { return }
+  @wait -= seconds
+  if @wait <= 0.0 { @strike(edit world) }
+}
+
+pub fn Hand.lift(edit self, was_tap: Bool, edit world: World) {
+  if @grip == :poised { @strike(edit world) }
+  if was_tap and @grip is :carrying(spring) { world.change_dye(spring) }
+  @let_go(world)
+}
+
+// Drops whatever the hand was doing, since the view is being moved.
+pub fn Hand.start_panning(edit self) { (@grip, @lip) = (:panning, none) }
+
+pub fn Hand.leave(edit self) { self = Hand { tool: @tool } }
+
+fn Hand.let_go(edit self, world: World) {
+  @grip = :empty
+  if @position is some(point) { @hover(point, world) }
+}
+
+fn Hand.hover(edit self, point: Vec2, world: World) {
+  @position = point
+  can_carve = @tool != :look and world.spring_at(point) is none
+  @lip = if can_carve { world.terraces.lip_near(point, press_reach) } else { none }
+}
+
+// Strikes each rim on the way to a point, however fast the pointer went.
+fn Hand.drag(edit self, to: Vec2, edit world: World) {
+  if @grip == :poised { @strike(edit world) }
+  from = @position else to
+  steps = ((to - from).length() / drag_reach).to_int_clamped(1, 1000)
+  for step in 1..=steps {
+    crossed = world.terraces.lip_near(from.mix(to, F32(step) / F32(steps)), drag_reach)
+    if crossed is not none and crossed != @lip {
+      @lip = crossed
+      @strike(edit world)
+    }
+  }
+}
+
+fn Hand.strike(edit self, edit world: World) {
+  (@grip, @wait) = (:carving, stroke_seconds)
+  if @lip is some(lip) { world.carve(lip, @tool.stroke) }
+}
