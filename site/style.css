@@ -26,3 +26,21 @@ main > footer {
 }
 main > footer .panel { --gap: 0.25rem; justify-content: center; pointer-events: auto; }
 .hint { margin: 0 3.5rem; padding: 0.1rem 0.7rem; border-radius: 0.7rem; font-size: 0.82rem; text-align: center; color: #c9cdea; background: #11162ca0; }
+
+.totals, .pool { position: fixed; top: 0.75rem; width: 13.5rem; padding: 0.7rem 0.9rem; font-size: 0.85rem; pointer-events: none; }
+.totals { left: 0.75rem; }
+.pool { right: 0.75rem; }
+.panel :is(h1, h2) { margin: 0 0 0.4rem; font: italic 1.15rem/1.3 Georgia, "Times New Roman", serif; color: #ffe9d6; }
+.panel dl { display: block; margin: 0; }
+.panel dl > div { display: flex; justify-content: space-between; }
+.panel :is(dt, dd) { margin: 0; font-weight: normal; }
+.panel p { margin: 0.4rem 0 0; font-size: 0.76rem; line-height: 1.35; }
+
+/* The last line is the sum of those above it. */
+.totals dl > :last-child { margin-top: 0.2rem; padding-top: 0.2rem; border-top: 1px solid #ffffff50; }
+
+.dye dt::before { content: ""; display: inline-block; width: 0.6em; height: 0.6em; margin-right: 0.5em; border-radius: 50%; background: var(--dye); }
+.dye-turquoise { --dye: #22d3cc; }
+.dye-gold { --dye: #ffbe2e; }
+.dye-rose { --dye: #ff5f8f; }
+.dye-indigo { --dye: #6672ff; }

@@ -5,6 +5,7 @@ import extra/gestures
 import extra/zoomable/buttons
 import ./camera
 import ./play
+import ./readouts { PoolCard, Totals }
 import ./toolbar { Toolbar }
 
 var screen: HTMLCanvasElement? = none
@@ -55,6 +56,8 @@ view Page() {
       on.contextmenu={event.prevent_default()}
       on.wheel.prevent={play.move_view(gestures.wheel(event, always_zooms: true))}
     ></canvas>
+    <Totals/>
+    if play.sounding is some(pool) { <PoolCard pool={pool}/> }
     <Toolbar/>
     <buttons.Buttons
       can_zoom_in={@scale < camera.closest}

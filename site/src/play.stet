@@ -6,11 +6,15 @@ import ./camera { Camera }
 import ./hand { Hand, Tool }
 import ./picture/looks { Looks }
 import ./picture/scene
+import ./rules/census { Sounding }
 import ./world { World, ticks_per_second }
 
 pub var world = World(1)
 pub var camera = Camera()
 pub var hand = Hand()
+
+// The pool under the pointer. It's hidden while the view moves, when it would only flicker.
+pub live sounding = sound(@world, @hand)
 
 var looks = Looks(@world)
 var pointers = gestures.Pointers()
@@ -28,6 +32,7 @@ pub fn pass_time(seconds: F64) {
   @hand.pass_time(seconds, edit @world)
   @looks.follow(@world, F32(seconds))
   @looks.aim_at(@hand.lip)
+  @looks.ringed = @sounding?.outlet
 }
 
 pub fn draw(canvas: HTMLCanvasElement) {
@@ -43,6 +48,14 @@ pub fn zoom_by(scale: F64) {
 }
 
 // ## The pointer
+
+fn sound(world: World, hand: Hand) -> Sounding? {
+  if hand.grip == :panning { return none }
+
+  // A rim belongs to the pool behind it, even if the pointer is a little below it.
+  if hand.lip is some(lip) { return Sounding(world.hill, world.terraces.lips[lip].upper) }
+  Sounding(world.hill, try world.terraces.basin_at(try hand.position))
+}
 
 pub fn choose(tool: Tool) { @hand.choose(tool, @world) }
 

@@ -6,9 +6,11 @@ import ./basins { Basin }
 import ./rims { Spillway }
 import ./tints
 
+// `ringed` is the outlet of the pool under the pointer.
 pub type Looks {
   pub readonly basins: List<Basin>,
   pub readonly spillways: List<Spillway>,
+  pub ringed: Size? = none,
   aimed: Size? = none,
 }
 

@@ -2,7 +2,7 @@
 import browser
 import gpu
 import graphics { Frame, RenderPass }
-import shading { Camera2d, Quad, black, smoothstep }
+import shading { Camera2d, Quad, Vec2, abs, black, saturate, smoothstep, white }
 import ../world { World, ticks_per_second }
 import ./backdrop
 import ./droplets { Droplet }
@@ -34,6 +34,7 @@ pub fn draw(
     draw_glow(edit pass, looks)
     draw_falls(edit pass, world, pixel_size, part_tick)
     draw_springs(edit pass, world, pixel_size, time)
+    if looks.ringed is some(lip) { draw_ring(edit pass, world.terraces.spout(lip), pixel_size) }
   })
 }
 
@@ -105,5 +106,18 @@ fn draw_falls(edit pass: RenderPass, world: World, pixel_size: F32, part_tick: F
     :alpha,
     droplet => droplet.quad(),
     (pixel, droplet) => droplet.color_at(pixel.position_2d(), pixel_size),
+  )
+}
+
+fn draw_ring(edit pass: RenderPass, center: Vec2, pixel_size: F32) {
+  radius = max(0.3, pixel_size * 7)
+  pass.draw_quads(
+    gpu.Buffer.of([center]),
+    :alpha,
+    at => Quad.square(at, radius * 1.6),
+    (pixel, at) => {
+      off_ring = abs((pixel.position_2d() - at).length() - radius) / pixel_size
+      black.mix(white, saturate(1.6 - off_ring)).with_alpha(saturate(2.6 - off_ring))
+    },
   )
 }

@@ -1,0 +1,51 @@
+// The figures that the page shows. Each is counted afresh, and none is worked out from the others.
+import ./drops { Drops, Dye }
+import ./hill { Hill }
+
+pub data Ledger { released: Int, in_pools: Int, in_falls: Int, gone: Int }
+
+pub fn Ledger.new(hill: Hill) -> Ledger {
+  claim result.released == result.in_pools + result.in_falls + result.gone
+
+  var in_pools = 0, in_falls = 0
+  for dye in Dye.all {
+    in_pools += hill.water.sum(drops => drops.count(dye))
+    in_falls += hill.falls.count(fall => fall.dye == dye)
+  }
+
+  Ledger { released: hill.released.total(), in_pools, in_falls, gone: hill.gone.total() }
+}
+
+// `largest_lake` is in basins.
+pub data Survey { wet_basins: Int = 0, lakes: Int = 0, largest_lake: Int = 0 }
+
+pub fn Survey.new(hill: Hill) -> Survey {
+  var survey = Survey {}, is_counted = List.filled(hill.water.size, false)
+  for basin, drops in hill.water {
+    if is_counted[basin] or drops.total() == 0 { continue }
+    pool = hill.pool_around(basin)
+    for member in pool.basins { is_counted[member] = true }
+    survey.wet_basins += pool.basins.size
+    if pool.is_lake() {
+      survey.lakes += 1
+      survey.largest_lake = max(survey.largest_lake, pool.basins.size)
+    }
+  }
+
+  survey
+}
+
+// One pool. `room` is how many more drops would bring it up to its `outlet`.
+pub data Sounding { basins: List<Size>, water: Drops, outlet: Size?, room: Int }
+
+pub fn Sounding.new(hill: Hill, basin: Size) -> Sounding {
+  pool = hill.pool_around(basin)
+  var water = Drops {}
+  for member in pool.basins {
+    for dye in Dye.all { water.add(dye, amount: hill.water[member].count(dye)) }
+  }
+
+  outlet = pool.lowest_outlet(hill.stone)?.lip
+  room = outlet.map(lip => pool.basins.sum(member => hill.stone.heights[lip] - hill.level(member)))
+  Sounding { basins: pool.basins, water, outlet, room: max(room else 0, 0) }
+}
