@@ -1,5 +1,5 @@
 @import "stet/look";
-@palette { color: #4fd1c5; gray: cool }
+@palette { color: #8f9bff }
 
 html, body { margin: 0; height: 100%; overflow: hidden; background: #141d3d; }
 main { position: fixed; inset: 0; }
@@ -25,7 +25,9 @@ main > footer {
   pointer-events: none;
 }
 main > footer .panel { --gap: 0.25rem; justify-content: center; pointer-events: auto; }
-.hint { margin: 0 3.5rem; padding: 0.1rem 0.7rem; border-radius: 0.7rem; font-size: 0.82rem; text-align: center; color: #c9cdea; background: #11162ca0; }
+main > footer .segmented { background: #ffffff12; }
+main > footer button[aria-pressed="true"] { color: #1a1633; background: #ffe9d6; }
+.hint { margin: 0 3.5rem; padding: 0.1rem 0.7rem; border-radius: 0.7rem; font-size: 0.82rem; text-align: center; color: #c9cdea; background: #11162ccc; }
 
 .totals, .pool { position: fixed; top: 0.75rem; width: 13.5rem; padding: 0.7rem 0.9rem; font-size: 0.85rem; pointer-events: none; }
 .totals { left: 0.75rem; }
@@ -44,3 +46,9 @@ main > footer .panel { --gap: 0.25rem; justify-content: center; pointer-events: 
 .dye-gold { --dye: #ffbe2e; }
 .dye-rose { --dye: #ff5f8f; }
 .dye-indigo { --dye: #6672ff; }
+
+@media (max-width: 640px) {
+  .totals, .pool { width: calc(50% - 1.1rem); padding: 0.5rem 0.7rem; font-size: 0.78rem; }
+  .panel :is(h1, h2) { font-size: 0.92rem; }
+  .segmented svg { display: none; }
+}

@@ -3,7 +3,11 @@ import browser
 import gpu
 import extra/gestures
 import extra/zoomable/buttons
+import widgets/dialog
+import widgets/tooltips
 import ./camera
+import ./commands
+import ./help { Help }
 import ./play
 import ./readouts { PoolCard, Totals }
 import ./toolbar { Toolbar }
@@ -41,12 +45,15 @@ task animate {
 view Page() {
   live scale = play.camera.zoom.scale
 
-  <main class="dark">
+  <main class="dark" on.keydown={commands.press_key(event)}>
     <canvas
       role="img"
       aria-label="A hillside of stone basins, down which colored water spills."
       class.carves={play.hand.lip is not none}
       class.holds={play.hand.grip is :carrying(_) | :panning}
+      tabindex="0"
+      autofocus
+      on.keydown={commands.steer(event)}
       on.mount={@screen = element}
       on.pointerdown={play.press(event)}
       on.pointermove={play.move(event)}
@@ -59,13 +66,18 @@ view Page() {
     <Totals/>
     if play.sounding is some(pool) { <PoolCard pool={pool}/> }
     <Toolbar/>
-    <buttons.Buttons
-      can_zoom_in={@scale < camera.closest}
-      can_zoom_out={@scale > 1.0}
-      on.zoom={play.zoom_by(value)}
-    />
+    <div class="wide-only">
+      <buttons.Buttons
+        can_zoom_in={@scale < camera.closest}
+        can_zoom_out={@scale > 1.0}
+        on.zoom={play.zoom_by(value)}
+      />
+    </div>
     if @has_gpu == false {
       <p class="alert" role="alert">"This page needs a browser that has WebGPU."</p>
     }
+    if commands.shows_help { <Help/> }
+    <dialog.ConfirmDialog/>
+    <tooltips.Tooltips/>
   </main>
 }

@@ -9,6 +9,13 @@ import ./picture/scene
 import ./rules/census { Sounding }
 import ./world { World, ticks_per_second }
 
+pub table Pace | speed: F64 {
+  paused       | 0.0
+  usual        | 1.0
+  fast         | 6.0
+}
+
+pub var pace = Pace.usual
 pub var world = World(1)
 pub var camera = Camera()
 pub var hand = Hand()
@@ -22,8 +29,23 @@ var pointers = gestures.Pointers()
 // The part of a tick that has passed since the last whole one.
 var unspent = 0.0
 
+// Switches to a pace, or back to the usual one if it's at that pace already.
+pub fn toggle_pace(chosen: Pace) {
+  @pace = if @pace == chosen { :usual } else { chosen }
+}
+
+pub fn set_crust(grows: Bool) { @world.grows_crust = grows }
+
+pub fn start_over(seed: Int) {
+  grows = @world.grows_crust
+  @hand.leave()
+  @world = World(seed)
+  @looks = Looks(@world)
+  set_crust(grows)
+}
+
 pub fn pass_time(seconds: F64) {
-  @unspent += seconds * F64(ticks_per_second)
+  @unspent += seconds * @pace.speed * F64(ticks_per_second)
   while @unspent >= 1.0 {
     @world.tick()
     @unspent -= 1.0

@@ -1,5 +1,6 @@
 // The buttons along the bottom of the window.
 import icons { Icon }
+import ./commands
 import ./hand { Tool }
 import ./play
 
@@ -25,6 +26,28 @@ pub view Toolbar() {
           </button>
         }
       </div>
+      <IconButton label="Pause" aria-pressed={play.pace == :paused} on.click={commands.run(:pause)}>
+        <Icon name={icons.pause}/>
+      </IconButton>
+      <IconButton
+        label="Fast forward"
+        aria-pressed={play.pace == :fast}
+        on.click={commands.run(:hurry)}
+      >
+        <Icon name={icons.fast_forward}/>
+      </IconButton>
+      <IconButton label="New hill" on.click={commands.run(:new_hill)}>
+        <Icon name={icons.mountain}/>
+      </IconButton>
+      <IconButton label="Help" on.click={commands.run(:help)}>
+        <Icon name={icons.circle_question_mark}/>
+      </IconButton>
     </div>
   </footer>
+}
+
+view IconButton(label: Str, children: view(), ...button) {
+  <button class="ghost icon" aria-label={label} data-tip={label} data-tip-side="top" ...>
+    children()
+  </button>
 }

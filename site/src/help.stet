@@ -1,0 +1,33 @@
+import widgets/dialog { Dialog }
+import widgets/shortcuts
+import ./commands
+import ./play
+
+pub view Help() {
+  <Dialog aria-label="How the hill works" on.close={commands.run(:help)}>
+    <div class="stack">
+      <h2>"How the hill works"</h2>
+      <p>
+        "Springs release drops, and each basin fills until it spills over its lowest lip. "
+        "Neighbors that both reach the lip between them become a lake, and part again if it drains. "
+        "Every spillway keeps a stain of the drops that have crossed it."
+      </p>
+      <p>
+        "Notch a rim to draw a stream that way, or raise one to turn it aside. Hold the tool down to go further. "
+        "Drag a spring to move it, and tap it to change its color. There's nothing to win."
+      </p>
+      <label>
+        <input
+          type="checkbox"
+          role="switch"
+          checked={play.world.grows_crust}
+          on.change={play.set_crust(checked)}
+        />
+        "Running water slowly builds up its spillways"
+      </label>
+      <shortcuts.Sheet class="wide-only" commands={commands.all}/>
+      <p class="muted wide-only">"On the hill, the arrow keys move the view, and + and - zoom."</p>
+      <button class="primary" on.click={commands.run(:help)}>"Back to the hill"</button>
+    </div>
+  </Dialog>
+}
