@@ -43,7 +43,7 @@ main > footer button[aria-pressed="true"] { color: #1a1633; background: #ffe9d6;
 
 .dye dt::before { content: ""; display: inline-block; width: 0.6em; height: 0.6em; margin-right: 0.5em; border-radius: 50%; background: var(--dye); }
 .dye-turquoise { --dye: #22d3cc; }
-.dye-gold { --dye: #ffbe2e; }
+.dye-gold { --dye: #ffc83a; }
 .dye-rose { --dye: #ff5f8f; }
 .dye-indigo { --dye: #6672ff; }
 

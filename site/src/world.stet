@@ -1,5 +1,5 @@
 // A hill and its springs, with a place in the picture for each of their parts.
-import random { Rng }
+import random
 import shading { Vec2, vec2 }
 import ./crust { Crust }
 import ./rules/drops { Dye }
@@ -8,11 +8,8 @@ import ./terraces { Terraces }
 
 pub const ticks_per_second = 20
 
-// A spring releases one drop in this many ticks.
-const ticks_per_drop = 5
-
 // Each spring has released this many drops before anyone looks, so that the hill isn't bare.
-const head_start = 600
+const head_start = 900
 
 pub data Spring { basin: Size, dye: Dye }
 
@@ -23,7 +20,7 @@ const first_springs: List<(F32, F32, Dye)> = [
   (56, 11, :gold),
   (23, 19, :indigo),
   (66, 20, :rose),
-  (37, 24, :gold),
+  (40, 25, :gold),
   (53, 25, :indigo),
   (17, 26, :turquoise),
 ]
@@ -41,19 +38,16 @@ pub fn World.new(seed: Int) -> World {
   (layout, stone) = terraces.lay_out(edit rng)
   springs =
     first_springs.map(((x, y, dye)) => Spring { basin: layout.nearest_basin(vec2(x, y)), dye })
-  var hill = Hill(stone)
-  for _ in 0..head_start {
-    for spring in springs { hill.release(spring.basin, spring.dye) }
-    hill.tick()
-  }
-
   crust = Crust(layout.lips.size)
-  var world = World { terraces: layout, hill, springs, crust }
-  for _ in 0..10 * ticks_per_second { world.tick() }
+  var world = World { terraces: layout, hill: Hill(stone), springs, crust }
+
+  // The springs gush through their head start, and then the rush has time to die down.
+  for _ in 0..head_start { world.tick(ticks_per_drop: 1) }
+  for _ in 0..15 * ticks_per_second { world.tick() }
   world
 }
 
-pub fn World.tick(edit self) {
+pub fn World.tick(edit self, ticks_per_drop: Int = 5) {
   for turn, spring in @springs {
     if (@hill.ticks + turn) % ticks_per_drop == 0 { @hill.release(spring.basin, spring.dye) }
   }

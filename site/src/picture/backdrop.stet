@@ -12,14 +12,17 @@ const afterglow = srgb(0xeaa083)
 const ridge = srgb(0x252a52)
 const deep_sea = srgb(0x0c1830)
 const dark_leaves = srgb(0x0e1a29)
-const lit_leaves = srgb(0x35505a)
+const lit_leaves = srgb(0x3f6468)
 
 // `shore` is the land's descent at the water's edge.
 pub fn color_at(land: Land, shore: F32, point: Vec2, pixel_size: F32, time: F32) -> Rgb {
   offshore = land.descent(point) - shore + 0.6
   depth_of_woods = point.y - treeline(land, point.x)
   cover = saturate(min(depth_of_woods, -offshore) / pixel_size)
-  if cover >= 1 { return woods(point, pixel_size) }
+  if cover >= 1 {
+    // Bare rock shows through the chinks between the bowls.
+    return if point.y > land.skyline(point.x) + 1.6 { ridge } else { woods(point, pixel_size) }
+  }
 
   reflection = smoothstep(0, 3, depth_of_woods - 2 * offshore) * smoothstep(9, 0, offshore)
   open = sea_or_sky(point, pixel_size, time) * (1 - 0.7 * reflection * saturate(offshore * 99))

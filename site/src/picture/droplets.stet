@@ -2,7 +2,7 @@
 import shading { Quad, Rgb, Rgba, Vec2, abs, random, saturate, vec2, white }
 import ../rules/hill { Fall, fall_ticks }
 import ../terraces { Terraces }
-import ./basins { inside }
+import ./paint { inside }
 import ./tints
 
 const bead_radius: F32 = 0.075
@@ -54,8 +54,9 @@ pub fn Droplet.color_at(self, point: Vec2, pixel_size: F32) -> Rgba {
     return @color.mix(white, 0.6).with_alpha(inside(off_ring, pixel_size) * (1 - @splash))
   }
 
-  // A bead stays large enough to see from far away.
+  // A bead stays large and bright enough to see from far away.
   radius = max(bead_radius, min(pixel_size * 1.6, 0.2))
   shine = saturate(1 - (offset / radius + 0.3).length())
-  @color.mix(white, 0.1 + 0.9 * shine).with_alpha(inside(offset.length() - radius, pixel_size))
+  (@color * (0.6 + shine)).mix(white, max(shine * shine, min(pixel_size * 7, 0.45)))
+    .with_alpha(inside(offset.length() - radius, pixel_size))
 }

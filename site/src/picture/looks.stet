@@ -1,6 +1,5 @@
 // How each basin and lip looks now. The world moves in whole drops, and these glide after it.
 import shading { exp, mix }
-import ../terraces { usual_rise }
 import ../world { World }
 import ./basins { Basin }
 import ./rims { Spillway }
@@ -11,6 +10,7 @@ pub type Looks {
   pub readonly basins: List<Basin>,
   pub readonly spillways: List<Spillway>,
   pub ringed: Size? = none,
+  first_rises: List<Int>,
   aimed: Size? = none,
 }
 
@@ -23,9 +23,11 @@ pub fn Looks.new(world: World) -> Looks {
       end_lip: u16(lips.partition_point(lip => lip.upper <= basin)),
     }),
     spillways: world.terraces.spans.map(span => Spillway { span }),
+    first_rises: List.filled_by(lips.size, id => world.hill.stone.rise(id)),
   }
 
-  looks.follow(world, 60)
+  // Each part follows from the others, so they take a few rounds to agree.
+  for _ in 0..8 { looks.follow(world, 60) }
   looks
 }
 
@@ -33,6 +35,7 @@ pub fn Looks.follow(edit self, world: World, seconds: F32) {
   ease = 1 - exp(-7 * seconds)
   @follow_basins(world, ease)
   @follow_lips(world, ease)
+  @blend_lakes(world, ease)
   @follow_falls(world, ease)
 }
 
@@ -46,22 +49,23 @@ pub fn Looks.aim_at(edit self, lip: Size?) {
 fn Looks.follow_basins(edit self, world: World, ease: F32) {
   for id, edit basin in @basins {
     water = world.hill.water[id]
-    if water.total() > 0 {
-      // Deep water is darker.
-      tint = tints.of_drops(water) * (1.05 - 0.55 * min(basin.depth / 70, 1))
-      basin.tint = basin.tint.mix(tint, if basin.depth < 0.5 { 1 } else { ease * 0.4 })
-    }
-
+    if water.total() == 0 { continue }
+    basin.hue =
+      basin.hue.mix(tints.place_of(water), if basin.depth < 0.5 { 1 } else { ease * 0.15 })
     basin.depth = mix(basin.depth, F32(water.total()), ease)
+    basin.freshness *= 1 - ease * 0.03
+
+    // Deep water and still water are darker, so a stream stands out even on a hill that's full.
+    gloom = 0.35 * min(basin.depth / 60, 1) + 0.65 * (1 - basin.freshness)
+    basin.tint = tints.deepened(tints.at(basin.hue), gloom)
   }
 }
 
 fn Looks.follow_lips(edit self, world: World, ease: F32) {
   for id, edit spillway in @spillways {
-    spillway.lift = mix(spillway.lift, lift_for(world.hill.stone.rise(id)), ease)
+    spillway.lift = mix(spillway.lift, lift_for(world.hill.stone.rise(id) - @first_rises[id]), ease)
     spillway.drowned = mix(spillway.drowned, if world.hill.is_drowned(id) { 1 } else { 0 }, ease)
     spillway.flow *= 1 - ease
-    if world.terraces.lips[id].lower is some(lower) { spillway.beyond = @basins[lower].tint }
     crossed = F32(world.hill.stains[id].total())
     if crossed > 0 {
       spillway.stain =
@@ -70,19 +74,37 @@ fn Looks.follow_lips(edit self, world: World, ease: F32) {
   }
 }
 
-// The more drops are falling from a lip, the wider its stream is.
-fn Looks.follow_falls(edit self, world: World, ease: F32) {
-  for fall in world.hill.falls {
-    :lip(id) = fall.source else continue
-    edit spillway = @spillways[id]
-    spillway.stream =
-      spillway.stream.mix(tints.of_dye(fall.dye), if spillway.flow < 0.02 { 1 } else { ease * 0.1 })
-    spillway.flow = min(spillway.flow + 0.17 * ease, 1)
+// A basin has few enough drops that its color wavers, so a lake's basins lean toward each other's.
+fn Looks.blend_lakes(edit self, world: World, ease: F32) {
+  for id, lip in world.terraces.lips {
+    if @spillways[id].drowned < 0.001 { continue }
+    lower = lip.lower else continue
+    hue = @basins[lip.upper].hue.mix(@basins[lower].hue, 0.5)
+    freshness = max(@basins[lip.upper].freshness, @basins[lower].freshness)
+    for side in [lip.upper, lower] {
+      edit basin = @basins[side]
+      (basin.hue, basin.freshness) =
+        (basin.hue.mix(hue, ease), mix(basin.freshness, freshness, ease))
+    }
+
+    @spillways[id].beyond = @basins[lower].tint
   }
 }
 
-// Lips of about the usual height look alike, so that one stroke of a tool stands out.
-fn lift_for(rise: Int) -> F32 {
-  if rise > usual_rise + 5 { return 0.2 - 0.17 * exp(F32(usual_rise + 5 - rise) / 22) }
-  if rise < usual_rise - 6 { F32(rise - usual_rise) * 0.011 } else { 0 }
+// The more drops are falling from a lip, the wider its stream is.
+fn Looks.follow_falls(edit self, world: World, ease: F32) {
+  for fall in world.hill.falls {
+    if fall.into is some(id) {
+      @basins[id].freshness = mix(@basins[id].freshness, 1, ease * 0.2)
+    }
+
+    if fall.source is :lip(id) {
+      @spillways[id].flow = min(@spillways[id].flow + 0.17 * ease, 1)
+    }
+  }
+}
+
+// The first few drops of a change show the most, so that one stroke of a tool stands out.
+fn lift_for(change: Int) -> F32 {
+  if change < 0 { F32(change) * 0.011 } else { 0.24 * (1 - exp(F32(-change) / 22)) }
 }

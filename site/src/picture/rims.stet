@@ -4,7 +4,7 @@ import ../terraces { Span }
 
 // One lip as it's shown. `lift` is how far it has been built up, in the picture's units, or notched
 // if that's negative. `drowned`, `flow` and `aim` go from 0 to 1. `beyond` is the water on its far
-// side, `stream` the water that's crossing it, and the stain's alpha is its strength.
+// side, and the stain's alpha is its strength.
 pub data Spillway {
   span: Span,
   lift: F32 = 0,
@@ -12,7 +12,6 @@ pub data Spillway {
   flow: F32 = 0,
   aim: F32 = 0,
   beyond: Rgb = black,
-  stream: Rgb = black,
   stain: Rgba = transparent,
 }
 
@@ -21,7 +20,7 @@ pub data Rim {
   lift: F32 = 0,
   aim: F32 = 0,
   lake: Rgba = transparent,
-  stream: Rgba = transparent,
+  stream: F32 = 0,
   stain: Rgba = transparent,
 }
 
@@ -35,10 +34,7 @@ pub fn Rim.add(edit self, lip: Spillway, x: F32, fallen: F32) {
     * (if lip.lift > 0 { smoothstep(half_width + 0.16, half_width - 0.12, aside) } else { notch })
   @aim += lip.aim * smoothstep(half_width + 0.12, half_width + 0.08, aside)
   @lake = @lake.mix(lip.beyond.opaque(), lip.drowned * whole_span)
-  @stream = @stream.mix(
-    lip.stream.opaque(),
-    smoothstep(0.17, 0.08, aside / (0.4 + lip.flow)) * min(lip.flow * 4, 1),
-  )
+  @stream = max(@stream, smoothstep(0.17, 0.08, aside / (0.4 + lip.flow)) * min(lip.flow * 4, 1))
   spread = 0.12 + (0.3 + fallen * 0.4) * lip.stain.a
   @stain =
     @stain.mix(lip.stain.rgb().opaque(), smoothstep(spread, spread * 0.3, aside) * lip.stain.a)

@@ -1,6 +1,6 @@
 // A spring is a dark cone with a bright mouth, under a wisp of steam.
 import shading { Quad, Rgb, Rgba, Vec2, abs, noise, saturate, smoothstep, srgb, vec2, white }
-import ./basins { inside }
+import ./paint { inside }
 
 const dark_rock = srgb(0x231d3c)
 const lit_rock = srgb(0x70587a)
@@ -13,9 +13,12 @@ pub fn Vent.quad(self) -> Quad { Quad.rectangle(@position - vec2(0, 1.6), vec2(3
 pub fn Vent.color_at(self, point: Vec2, pixel_size: F32, time: F32) -> Rgba {
   offset = point - @position
   mouth = ((offset + vec2(0, 0.42)) * vec2(1, 1.9)).length()
-  base = (offset * vec2(1, 2.2)).length() - 0.5
-  flank = max(abs(offset.x) - 0.5 - offset.y * 0.45, abs(offset.y + 0.21) - 0.21)
-  rock = dark_rock.mix(lit_rock, saturate(0.1 - offset.x * 1.3 + 0.4 * noise(offset * vec2(16, 3))))
+  base = (offset * vec2(1, 2.6)).length() - 0.57
+  flank = max(abs(offset.x) - 0.29 - 1.6 * (offset.y + 0.42).powi(2), abs(offset.y + 0.21) - 0.21)
+  rock = dark_rock.mix(
+    lit_rock.mix(@color, 0.25),
+    saturate(0.1 - offset.x * 1.3 + 0.4 * noise(offset * vec2(16, 3))),
+  )
   body =
     rock.mix(white, inside(mouth - 0.32, pixel_size)).mix(@color, inside(mouth - 0.23, pixel_size))
   steam = @color.mix(white, 0.75).opaque() * steam_at(offset, time + @position.x)
