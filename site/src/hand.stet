@@ -2,7 +2,7 @@
 import shading { Vec2 }
 import ./world { World }
 
-// One stroke makes a new lip the lowest in its rim, or the highest.
+// A stroke is more than any two lips of a new rim differ by, so one is enough to turn a stream.
 pub table Tool | label: Str | stroke: Int {
   notch        | "Notch"    | -12
   raise        | "Raise"    | 12
@@ -39,7 +39,7 @@ pub fn Hand.choose(edit self, tool: Tool, world: World) {
 pub fn Hand.press(edit self, point: Vec2, world: World) {
   @hover(point, world)
   @wait = first_stroke_seconds
-  @grip = if world.spring_at(point) is some(spring) {
+  @grip = if @tool != :look and world.spring_at(point) is some(spring) {
     :carrying(spring)
   } else if @lip is none {
     :panning

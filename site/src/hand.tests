@@ -66,13 +66,20 @@ test "hovering, looking, pinching and pressing on the sky carve nothing" {
 }
 
 test "a spring is carried to another basin, but not to one that has a spring" {
-  var (held, scene) = holding(each(Tool.notch, Tool.look))
+  var (held, scene) = holding(each(Tool.notch, Tool.raise))
   held.press(scene.mouth(0), scene)
   held.move(scene.terraces.bowls[700].heart(), edit scene)
   held.move(scene.terraces.bowls[scene.springs[1].basin].heart(), edit scene)
   held.lift(false, edit scene)
   expect scene.springs[0].basin == 700 and scene.springs[0].dye == :turquoise
   expect changes(World(1), scene).is_empty()
+}
+
+test "looking around doesn't pick up a spring" {
+  var (held, scene) = holding(:look)
+  held.press(scene.mouth(0), scene)
+  held.move(scene.terraces.bowls[700].heart(), edit scene)
+  expect held.grip == :panning and scene.springs == World(1).springs
 }
 
 test "tapping a spring takes it through the colors" {

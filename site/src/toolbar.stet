@@ -5,9 +5,9 @@ import ./hand { Tool }
 import ./play
 
 table hint(tool: Tool) -> Str {
-  :notch => "Press a rim to notch it, or drag to cut a channel. Springs can be dragged too."
+  :notch => "Press a rim to notch it, or drag to cut a channel. Drag a spring to move it, or tap it for a new color."
   :raise => "Press a rim to build it up. Dam a pool's outlets, and it grows into a lake."
-  :look  => "Drag to move around, and scroll or pinch to zoom. Tap a spring to change its color."
+  :look  => "Drag to move around, and scroll or pinch to zoom."
 }
 
 pub view Toolbar() {

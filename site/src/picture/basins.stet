@@ -1,5 +1,7 @@
 // Paints one basin: its shadow, its wall, its rim, its floor and its water.
-import shading { Quad, Rgb, Rgba, Vec2, abs, black, exp, saturate, smoothstep, sqrt, vec2, white }
+import shading {
+  Quad, Rgb, Rgba, Vec2, abs, black, exp, mix, saturate, smoothstep, sqrt, vec2, white,
+}
 import ../bowl { Bowl }
 import ./paint { cover, inside, ivory, shadow }
 import ./rims { Rim, Spillway }
@@ -101,7 +103,8 @@ fn Basin.wetness(self, point: Vec2, pixel_size: F32) -> F32 {
   if @depth >= covering_depth { return 1 }
   scale = sqrt(@depth / covering_depth)
   unscaled = @bowl.heart() + (point - @bowl.heart()) / scale
-  inside(@bowl.outside(unscaled, @bowl.radius.y * @bowl.bulge(unscaled.x)) * scale, pixel_size)
+  shape = Bowl { ..@bowl, stretch: mix(0.5, @bowl.stretch, scale.powi(4)) }
+  inside(shape.outside(unscaled, @bowl.radius.y * @bowl.bulge(unscaled.x)) * scale, pixel_size)
 }
 
 // The lip that a tool is on has a white line along it, with dark edges.

@@ -1,0 +1,120 @@
+// These work the page's controls, and read back its figures.
+import shading { vec2 }
+import test_tabs { BrowserTab, css, wait }
+import ./rules/census { Ledger, Survey }
+import ./rules/drops { Dye }
+import ./sights { open_paused }
+
+with test_tabs
+
+fn figures(tab: BrowserTab, panel: Str) -> List<Int> {
+  tab.texts(css("{panel} dd"))
+    .map(text => text.replace(",", "").to_int() else panic("not a number"))
+}
+
+fn released(tab: BrowserTab) -> Int { figures(tab, ".totals")[3] }
+
+test "the totals are the hill's, and go on adding up at either pace" {
+  set_time_limit(3m)
+  (tab, ledger, survey) = (open_paused().tab, Ledger(World(1).hill), Survey(World(1).hill))
+  expect tab.texts(css(".totals dt")) == ["In pools", "In falls", "Off the hill", "Released"]
+  expect figures(tab, ".totals") == [ledger.in_pools, ledger.in_falls, ledger.gone, 7680]
+  tab.resize(900, 500)
+  expect tab.is_visible(
+    "{survey.wet_basins} basins are wet. The largest of {survey.lakes} lakes joins {survey.largest_lake} of them."
+  )
+
+  tab.click("Pause")
+  wait(5s)
+  expect released(tab) == 7680 + 5 * 32
+  tab.click("Fast forward")
+  wait(5s)
+  expect released(tab) == 7680 + 35 * 32
+  expect figures(tab, ".totals")[..3].sum() == released(tab)
+}
+
+test "the card describes the lake under the pointer, and goes when it's over the sky" {
+  set_time_limit(3m)
+  (first, sight) = (World(1), open_paused())
+  lake = List
+      .filled_by(1000, basin => Sounding(first.hill, basin))
+      .first_where(pool => pool.basins.size > 3 and pool.basins[0] > 300 and pool.water.gold > 0)
+    else panic("there's no such lake")
+  dyes = Dye.all.filter(dye => lake.water.count(dye) > 0)
+  sight.tab.click("Look")
+  sight.point_at(first.terraces.bowls[lake.basins[0]].heart())
+  expect sight.tab.texts(css(".pool h2")) == ["A lake of {lake.basins.size} basins"]
+  expect sight.tab.texts(css(".pool dt")) == dyes.map(dye => "{dye.label}")
+  expect figures(sight.tab, ".pool") == dyes.map(dye => Int(lake.water.count(dye)))
+
+  // The outlet's ring is white, and seven pixels in radius.
+  sight.draw()
+  outlet = first.terraces.spout(lake.outlet else panic("each lake has an outlet"))
+  expect sight.shade_at(outlet + vec2(7, 0) / sight.scale).brightness() > 250
+  sight.point_at(vec2(80, 3))
+  expect sight.tab.count(css(".pool")) == 0
+}
+
+test "a pinch zooms and carves nothing, and a finger's tap then makes one notch" {
+  set_time_limit(3m)
+  (first, tab) = (World(1), open_paused().tab)
+  lip = first.terraces.lip_near(vec2(70, 31), 0.9) else panic("there's a rim here")
+  room = Sounding(first.hill, first.terraces.lips[lip].upper).room
+  tab.finger_down(css("canvas"), 560.0, 248.0)
+  tab.finger_down(css("canvas"), 500.0, 248.0, finger: 2)
+  wait(1s)
+  tab.finger_up(finger: 2)
+  tab.finger_up()
+  expect tab.is_visible("A dry basin")
+  expect tab.is_visible("{room} drops short of its lowest lip, which is ringed.")
+
+  tab.finger_down(css("canvas"), 560.0, 248.0)
+  tab.finger_up()
+  var notched = World(1)
+  notched.carve(lip, -12)
+  less_room = Sounding(notched.hill, first.terraces.lips[lip].upper).room
+  expect less_room < room
+  expect tab.is_visible("{less_room} drops short of its lowest lip, which is ringed.")
+
+  tab.resize(900, 500)
+  expect tab.is_disabled("Zoom out")
+  tab.finger_down(css("canvas"), 560.0, 248.0)
+  tab.finger_down(css("canvas"), 500.0, 248.0, finger: 2)
+  tab.finger_move(css("canvas"), 400.0, 248.0, finger: 2)
+  expect not tab.is_disabled("Zoom out")
+}
+
+test "a new hill replaces this one only once that's confirmed" {
+  set_time_limit(3m)
+  sight = open_paused()
+  sight.run_for(1s)
+  sight.tab.click("New hill")
+  sight.tab.click("Cancel")
+  expect released(sight.tab) == 7680 + 32
+  sight.point_at(vec2(44, 40))
+  sight.tab.press("n")
+  sight.tab.click("Start anew")
+  sight.draw()
+  expect released(sight.tab) == 7680
+  expect figures(sight.tab, ".totals")[0] != Ledger(World(1).hill).in_pools
+}
+
+test "the water outlasts the loss of the GPU" {
+  set_time_limit(3m)
+  sight = open_paused()
+  sight.run_for(1s)
+  sight.tab.lose_gpu(missing_for: 3s)
+  wait(6s)
+  sight.run_for(1s)
+  sight.draw()
+  expect released(sight.tab) == 7680 + 64
+  expect sight.shade_at(vec2(70, 31)).brightness() > 100
+}
+
+test "on a phone, the toolbar is one row that fits" {
+  set_time_limit(3m)
+  tab = open_paused().tab
+  tab.resize(360, 740)
+  (first, last) = (tab.bounding_box("Notch"), tab.bounding_box("Help"))
+  expect first.x > 0.0 and last.x + last.width < 360.0 and last.y < first.y + first.height
+}
