@@ -2,6 +2,7 @@
 import random
 import shading { Vec2, vec2 }
 import ./crust { Crust }
+import ./growth
 import ./rules/drops { Dye }
 import ./rules/hill { Hill }
 import ./terraces { Terraces }
@@ -35,7 +36,7 @@ pub type World {
 
 pub fn World.new(seed: Int) -> World {
   var rng = random.new(seed)
-  (layout, stone) = terraces.lay_out(edit rng)
+  (layout, stone) = growth.lay_out(edit rng)
   springs =
     first_springs.map(((x, y, dye)) => Spring { basin: layout.nearest_basin(vec2(x, y)), dye })
   crust = Crust(layout.lips.size)
