@@ -148,7 +148,7 @@ fn Hill.overflow(edit self, pool: Pool, outlet: Outlet) {
   spec edge = pool.basins[outlet.member]
   spec brim = (old @stone).heights[outlet.lip]
 
-  // It spills if and only if its water stands above the lip, and never sinks below that by it.
+  // It spills if and only if its water stands above the lip, and only what stands above it.
   claim (@falls.size > old @falls.size) == (old @level(edge) > brim)
   claim @level(edge) >= min(old @level(edge), brim)
 
@@ -160,9 +160,11 @@ fn Hill.overflow(edit self, pool: Pool, outlet: Outlet) {
 
   claim keeps_stains(old @stains, @stains)
 
-  // No drop falls uphill.
+  // The drops come from the basin at that lip, and head for its far side, which is never uphill.
+  claim every other in 0..@water.size { other == edge or @water[other] == old @water[other] }
   claim every i in old @falls.size..@falls.size {
     @falls[i].source == :lip(outlet.lip)
+      and @falls[i].into == @stone.lips[outlet.lip].across(edge)
       and if @falls[i].into is some(below) { @level(below) < brim }
   }
 
