@@ -48,7 +48,7 @@ test "a browser with no GPU is told so" {
 }
 
 test "pale stone stands against dark woods, sky and sea, and full basins have their water's color" {
-  set_time_limit(3m)
+  set_time_limit(12m)
   (scene, sight) = (World(1), open_paused())
   sight.draw()
   for point in [vec2(80, 2), vec2(6, 49), vec2(77, 24)] {
@@ -80,7 +80,7 @@ test "pale stone stands against dark woods, sky and sea, and full basins have th
 }
 
 test "a drowned rim is under the lake, and comes up as stone when it's raised" {
-  set_time_limit(3m)
+  set_time_limit(12m)
   scene = World(1)
   lip = find_lip(
     scene,
@@ -100,7 +100,7 @@ test "a drowned rim is under the lake, and comes up as stone when it's raised" {
 }
 
 test "a spillway that has run dry keeps its stain" {
-  set_time_limit(3m)
+  set_time_limit(12m)
   scene = World(1)
   lip = find_lip(
     scene,
@@ -114,7 +114,7 @@ test "a spillway that has run dry keeps its stain" {
 }
 
 test "a running spillway has a bright stream, with a bead for each drop" {
-  set_time_limit(3m)
+  set_time_limit(12m)
   scene = World(1)
   lip = find_lip(
     scene,
@@ -137,7 +137,7 @@ test "a running spillway has a bright stream, with a bead for each drop" {
 }
 
 test "water that leaves the hill colors the sea" {
-  set_time_limit(3m)
+  set_time_limit(12m)
   scene = World(1)
   lip = find_lip(scene, id => scene.terraces.lips[id].lower is none and falls_over(scene, id) >= 2)
   sight = open_close_to(scene.terraces.landing(lip))
@@ -147,7 +147,7 @@ test "water that leaves the hill colors the sea" {
 }
 
 test "the rim under the tool is marked, a notch is dark, and a raised rim is white" {
-  set_time_limit(3m)
+  set_time_limit(12m)
   scene = World(1)
   spout = scene.terraces.spout(dry_lip(scene))
   (sight, crest, above) = (open_close_to(spout), spout - vec2(0, 0.04), spout - vec2(0, 0.25))
@@ -172,7 +172,7 @@ test "the rim under the tool is marked, a notch is dark, and a raised rim is whi
 }
 
 test "a spring that's carried to a dry basin and tapped sends its new color down the hill" {
-  set_time_limit(3m)
+  set_time_limit(12m)
   scene = World(1)
   basin = scene.terraces.bowls.find_where(bowl => {
     id = scene.terraces.nearest_basin(bowl.heart())

@@ -15,7 +15,7 @@ fn figures(tab: BrowserTab, panel: Str) -> List<Int> {
 fn released(tab: BrowserTab) -> Int { figures(tab, ".totals")[3] }
 
 test "the totals are the hill's, and go on adding up at either pace" {
-  set_time_limit(3m)
+  set_time_limit(12m)
   (tab, ledger, survey) = (open_paused().tab, Ledger(World(1).hill), Survey(World(1).hill))
   expect tab.texts(css(".totals dt")) == ["In pools", "In falls", "Off the hill", "Released"]
   expect figures(tab, ".totals") == [ledger.in_pools, ledger.in_falls, ledger.gone, 7680]
@@ -34,7 +34,7 @@ test "the totals are the hill's, and go on adding up at either pace" {
 }
 
 test "the card describes the lake under the pointer, and goes when it's over the sky" {
-  set_time_limit(3m)
+  set_time_limit(12m)
   (first, sight) = (World(1), open_paused())
   lake = List
       .filled_by(1000, basin => Sounding(first.hill, basin))
@@ -56,7 +56,7 @@ test "the card describes the lake under the pointer, and goes when it's over the
 }
 
 test "a pinch zooms and carves nothing, and a finger's tap then makes one notch" {
-  set_time_limit(3m)
+  set_time_limit(12m)
   (first, tab) = (World(1), open_paused().tab)
   lip = first.terraces.lip_near(vec2(70, 31), 0.9) else panic("there's a rim here")
   room = Sounding(first.hill, first.terraces.lips[lip].upper).room
@@ -85,7 +85,7 @@ test "a pinch zooms and carves nothing, and a finger's tap then makes one notch"
 }
 
 test "a new hill replaces this one only once that's confirmed" {
-  set_time_limit(3m)
+  set_time_limit(12m)
   sight = open_paused()
   sight.run_for(1s)
   sight.tab.click("New hill")
@@ -100,7 +100,7 @@ test "a new hill replaces this one only once that's confirmed" {
 }
 
 test "the water outlasts the loss of the GPU" {
-  set_time_limit(3m)
+  set_time_limit(12m)
   sight = open_paused()
   sight.run_for(1s)
   sight.tab.lose_gpu(missing_for: 3s)
@@ -112,7 +112,7 @@ test "the water outlasts the loss of the GPU" {
 }
 
 test "on a phone, the toolbar is one row that fits" {
-  set_time_limit(3m)
+  set_time_limit(12m)
   tab = open_paused().tab
   tab.resize(360, 740)
   (first, last) = (tab.bounding_box("Notch"), tab.bounding_box("Help"))

@@ -44,6 +44,7 @@ fn Sight.position_of(self, point: Vec2) -> (F64, F64) {
 }
 
 pub fn Sight.point_at(self, point: Vec2) {
+  @tab.set_gpu_drawing(false)
   (x, y) = @position_of(point)
   @tab.point_at(css("canvas"), x, y)
 }
@@ -62,7 +63,7 @@ pub fn Sight.draw(self) {
   @tab.set_gpu_drawing(false)
   wait(1s)
   @tab.set_gpu_drawing(true)
-  wait(500ms)
+  wait(250ms)
 }
 
 // The same, with the pointer off the picture.
