@@ -198,5 +198,12 @@ test "a spring that's carried to a dry basin and tapped sends its new color down
   sight.run_for(6s)
   sight.draw()
   expect sight.shade_at(below.heart()).dye() == Dye.rose
-  expect sight.shade_at(below.heart() - vec2(below.radius.x * 0.7, 0.2)).dye() is none
+
+  // That's only a puddle so far, and it goes on to reach the rim.
+  x = below.center.x + below.radius.x * 0.4
+  by_the_rim = vec2(x, below.front(x) - 0.17)
+  expect sight.shade_at(by_the_rim).dye() is none
+  sight.run_for(5s)
+  sight.draw()
+  expect sight.shade_at(by_the_rim).dye() == Dye.rose
 }

@@ -84,6 +84,16 @@ test "a pinch zooms and carves nothing, and a finger's tap then makes one notch"
   expect not tab.is_disabled("Zoom out")
 }
 
+test "the wheel zooms in, and a button shows the whole hill again" {
+  set_time_limit(12m)
+  tab = open_paused().tab
+  tab.resize(900, 500)
+  tab.scroll_by(css("canvas"), 0.0, -200.0)
+  expect not tab.is_disabled("Zoom out")
+  tab.click("Show all")
+  expect tab.is_disabled("Zoom out")
+}
+
 test "a new hill replaces this one only once that's confirmed" {
   set_time_limit(12m)
   sight = open_paused()
