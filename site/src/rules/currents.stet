@@ -23,16 +23,12 @@ pub fn level_out(stone: Stone, edit water: List<Drops>, lake: Pool, favored: Siz
   // The links form a tree. Spare drops are gathered toward its root, and then dealt back out.
   var spare = spare_drops(lake.basins.map(basin => level(stone, water, basin)), favored)
   for i, link in reverse lake.links {
-    invariant is_rearranged(old water, water, lake.basins)
-
     (child, parent) = (lake.basins[i + 1], lake.basins[link.parent])
     spare[link.parent] += spare[i + 1]
     pour(stone, edit water, link.lip, child, parent, spare[i + 1], edit rng)
   }
 
   for i, link in lake.links {
-    invariant is_rearranged(old water, water, lake.basins)
-
     (child, parent) = (lake.basins[i + 1], lake.basins[link.parent])
     pour(stone, edit water, link.lip, parent, child, -spare[i + 1], edit rng)
   }
@@ -81,8 +77,6 @@ pub fn stir(stone: Stone, edit water: List<Drops>, lake: Pool, edit rng: Rng) {
   claim is_rearranged(old water, water, lake.basins)
 
   for i, link in lake.links {
-    invariant is_rearranged(old water, water, lake.basins)
-
     if not pools.is_drowned(stone, water, link.lip) { continue }
     (child, parent) = (lake.basins[i + 1], lake.basins[link.parent])
     (given, taken) = (water[child].draw(edit rng), water[parent].draw(edit rng))

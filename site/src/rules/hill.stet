@@ -80,8 +80,6 @@ pub fn Hill.tick(edit self) {
   @land_drops()
   var is_settled = List.filled(@water.size, false)
   for basin in 0..is_settled.size {
-    invariant keeps_stains(old @stains, @stains)
-
     if is_settled[basin] or @water[basin].total() == 0 { continue }
     var pool = @pool_around(basin)
     if pool.is_lake() {
@@ -105,8 +103,6 @@ fn Hill.land_drops(edit self) {
 
   var in_the_air = List<Fall>()
   for at, fall in @falls {
-    invariant @water.size == old @water.size
-    invariant in_the_air == @falls[..at].filter(it => it.lands_at > @ticks)
     invariant every dye: Dye {
       amount(@water, dye) + falling(in_the_air, dye) + @gone.count(dye)
         == amount(old @water, dye) + falling(@falls[..at], dye) + old @gone.count(dye)

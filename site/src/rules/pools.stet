@@ -122,8 +122,6 @@ pub fn Pool.lowest_outlet(self, stone: Stone) -> Outlet? {
     invariant every done in 0..member { @none_is_below(stone, stone.rims[@basins[done]], lowest) }
 
     for at, lip in stone.rims[basin] {
-      invariant if lowest is some(best) { @has_outlet(stone, best) }
-      invariant every done in 0..member { @none_is_below(stone, stone.rims[@basins[done]], lowest) }
       invariant @none_is_below(stone, stone.rims[basin][..at], lowest)
 
       if stone.lips[lip].across(basin) is some(other) and @basins.has(other) { continue }
