@@ -20,7 +20,11 @@ pub fn Drops.count(self, dye: Dye) -> Size {
   }
 }
 
-pub fn Drops.total(self) -> Int { @turquoise + @gold + @rose + @indigo }
+pub fn Drops.total(self) -> Int {
+  claim result == Dye.all.sum(dye => @count(dye))
+
+  @turquoise + @gold + @rose + @indigo
+}
 
 pub fn Drops.add(edit self, dye: Dye, amount: Int = 1) {
   require @count(dye) + amount >= 0

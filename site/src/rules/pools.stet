@@ -3,15 +3,28 @@
 //
 // Pools are worked out from the water whenever they're needed, and hold none of their own. So lakes
 // join and part just as the water rises and falls, and there's no record of them to go stale.
-import ./drops { Drops }
+import ./drops { Drops, Dye }
 import ./stone { Stone }
 
 // The height of a basin's surface. `water` has what each basin holds.
 pub fn level(stone: Stone, water: [Drops], basin: Size) -> Int {
+  // A dry basin's level is its floor, and a drop of any color raises it by one.
+  claim result - stone.floors[basin] == Dye.all.sum(dye => water[basin].count(dye))
+
   stone.floors[basin] + water[basin].total()
 }
 
 pub fn is_drowned(stone: Stone, water: [Drops], lip: Size) -> Bool {
+  claim result
+    == (stone.lips[lip].lower is not none and every basin in 0..stone.floors.size {
+      if stone.lips[lip].touches(basin) { level(stone, water, basin) >= stone.heights[lip] }
+    })
+
+  // A dry basin is never part of a lake.
+  claim every basin, drops in water {
+    if result and stone.lips[lip].touches(basin) { drops.total() > 0 }
+  }
+
   lower = stone.lips[lip].lower else return false
   height = stone.heights[lip]
   level(stone, water, stone.lips[lip].upper) >= height and level(stone, water, lower) >= height
@@ -24,6 +37,13 @@ pub data Link { lip: Size, parent: Size }
 pub type Pool { pub readonly basins: List<Size>, pub readonly links: List<Link> }
   claim @basins.size == @links.size + 1
   claim every i, link in @links { link.parent <= i }
+  claim are_distinct(@basins)
+
+spec fn are_distinct(basins: [Size]) -> Bool {
+  every later in 0..basins.size {
+    every earlier in 0..later { basins[earlier] != basins[later] }
+  }
+}
 
 pub fn Pool.is_lake(self) -> Bool { @basins.size > 1 }
 
@@ -54,10 +74,17 @@ pub spec fn Pool.is_outlet(self, stone: Stone, lip: Int) -> Bool {
     != (stone.lips[lip].lower is some(lower) and @basins.has(lower))
 }
 
+// Of outlets that are equally low, only the first in the hill's list of lips counts, so a pool has
+// just one and a stream can't fork.
 pub spec fn Pool.is_lowest_outlet(self, stone: Stone, lip: Int) -> Bool {
   0 <= lip < stone.lips.size and @is_outlet(stone, lip) and every other in 0..stone.lips.size {
-    if @is_outlet(stone, other) { stone.heights[lip] <= stone.heights[other] }
+    if @is_outlet(stone, other) { wins_over(stone, lip, other) }
   }
+}
+
+spec fn wins_over(stone: Stone, lip: Int, other: Int) -> Bool {
+  stone.heights[lip] <= stone.heights[other]
+    and if stone.heights[lip] == stone.heights[other] { lip <= other }
 }
 
 pub fn Pool.around(stone: Stone, water: [Drops], first: Size) -> Pool {
@@ -67,7 +94,7 @@ pub fn Pool.around(stone: Stone, water: [Drops], first: Size) -> Pool {
   var basins: List<Size> = [first], links = List<Link>(), parent: Size = 0
   while parent < basins.size {
     invariant basins.size == links.size + 1 and parent <= basins.size and basins[0] == first
-    invariant are_linked(stone, basins, links)
+    invariant are_linked(stone, basins, links) and are_distinct(basins)
     invariant every link in links { is_drowned(stone, water, link.lip) }
     invariant every done in 0..parent { encloses(stone, water, basins, stone.rims[basins[done]]) }
 
@@ -75,7 +102,7 @@ pub fn Pool.around(stone: Stone, water: [Drops], first: Size) -> Pool {
     for at, lip in stone.rims[basin] {
       invariant basins.size == links.size + 1 and basins[0] == first
       invariant parent < basins.size and basins[parent] == basin
-      invariant are_linked(stone, basins, links)
+      invariant are_linked(stone, basins, links) and are_distinct(basins)
       invariant every link in links { is_drowned(stone, water, link.lip) }
       invariant every done in 0..parent { encloses(stone, water, basins, stone.rims[basins[done]]) }
       invariant encloses(stone, water, basins, stone.rims[basin][..at])
@@ -108,7 +135,6 @@ spec fn encloses(stone: Stone, water: [Drops], basins: [Size], lips: [Size]) -> 
 // A way out of a pool, from the basin that's at `member` in its list.
 pub data Outlet { lip: Size, member: Size }
 
-// Of outlets that are equally low, this is the one that's first in the hill's list of lips.
 pub fn Pool.lowest_outlet(self, stone: Stone) -> Outlet? {
   proved require @lies_in(stone)
   claim match result {
@@ -142,9 +168,7 @@ pub spec fn Pool.has_outlet(self, stone: Stone, outlet: Outlet) -> Bool {
 
 spec fn Pool.none_is_below(self, stone: Stone, lips: [Size], lowest: Outlet?) -> Bool {
   every lip in lips {
-    if @is_outlet(stone, lip) {
-      lowest is some(best) and stone.heights[best.lip] <= stone.heights[lip]
-    }
+    if @is_outlet(stone, lip) { lowest is some(best) and wins_over(stone, best.lip, lip) }
   }
 }
 

@@ -7,10 +7,18 @@ pub const tallest_rim = 96
 // The low point of the rim between two basins. With no `lower` basin, it leads off the hill.
 pub data Lip { upper: Size, lower: Size? }
 
-pub fn Lip.touches(self, basin: Size) -> Bool { @upper == basin or @lower == basin }
+pub fn Lip.touches(self, basin: Size) -> Bool {
+  claim result == [some(@upper), @lower].has(some(basin))
+
+  @upper == basin or @lower == basin
+}
 
 // What lies on the other side from this basin.
 pub fn Lip.across(self, basin: Size) -> Size? {
+  claim if @touches(basin) {
+    (@upper == basin and result == @lower) or (@lower == basin and result == @upper)
+  }
+
   if basin == @upper { @lower } else { @upper }
 }
 
@@ -37,16 +45,26 @@ pub type Stone {
 
 // The higher of the floors beside a lip.
 fn footing(floors: [Int], lip: Lip) -> Int {
+  claim every basin, floor in floors {
+    if lip.touches(basin) { floor <= result }
+  }
+
+  claim any basin, floor in floors { lip.touches(basin) and floor == result }
+
   max(floors[lip.upper], floors[lip.lower else lip.upper])
 }
 
 pub fn Stone.new(floors: [Int]) -> Stone {
+  claim result.floors == floors and result.lips.is_empty()
+
   Stone { floors, rims: List.filled(floors.size, List<Size>()) }
 }
 
 pub fn Stone.add_lip(edit self, lip: Lip, rise: Int) {
   require lip.upper < @floors.size and 1 <= rise <= tallest_rim
   require if lip.lower is some(lower) { lower < @floors.size and lower != lip.upper }
+  claim @floors == old @floors and @lips == old @lips + [lip]
+  claim @heights == old @heights + [footing(@floors, lip) + rise]
 
   @rims[lip.upper].push(@lips.size)
   if lip.lower is some(lower) { @rims[lower].push(@lips.size) }
@@ -55,7 +73,11 @@ pub fn Stone.add_lip(edit self, lip: Lip, rise: Int) {
 }
 
 // How far a lip stands above the higher of the floors beside it.
-pub fn Stone.rise(self, lip: Size) -> Int { @heights[lip] - footing(@floors, @lips[lip]) }
+pub fn Stone.rise(self, lip: Size) -> Int {
+  claim 1 <= result <= 96
+
+  @heights[lip] - footing(@floors, @lips[lip])
+}
 
 // Builds a lip up, or notches it if `change` is negative, as far as the limits allow.
 pub fn Stone.carve(edit self, lip: Size, change: Int) {
