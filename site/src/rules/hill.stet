@@ -3,6 +3,7 @@
 import random { Rng }
 import ./currents { amount }
 import ./drops { Drops, Dye }
+import ./laws { State, falling, landing }
 import ./pools { Outlet, Pool }
 import ./stone { Stone }
 
@@ -16,8 +17,6 @@ pub type Source = spring | lip(Size)
 
 // A drop in the air. If there's no basin for it to fall `into`, it's leaving the hill.
 pub data Fall { dye: Dye, source: Source, into: Size?, lands_at: Int }
-
-spec fn falling(falls: [Fall], dye: Dye) -> Int { falls.count(fall => fall.dye == dye) }
 
 // `water` has what each basin holds, and `stains` all the drops that have spilled over each lip.
 pub type Hill {
@@ -42,6 +41,18 @@ pub fn Hill.new(take stone: Stone) -> Hill {
   Hill { stone, water, stains, rng: random.new(1) }
 }
 
+spec fn Hill.state(self) -> State {
+  State {
+    stone: @stone,
+    water: @water,
+    stains: @stains,
+    falls: @falls,
+    released: @released,
+    gone: @gone,
+    ticks: @ticks,
+  }
+}
+
 pub fn Hill.level(self, basin: Size) -> Int { pools.level(@stone, @water, basin) }
 
 pub fn Hill.is_drowned(self, lip: Size) -> Bool { pools.is_drowned(@stone, @water, lip) }
@@ -58,6 +69,7 @@ pub fn Hill.just_crossed(self) -> List<Size> {
 // Tosses one drop into a basin, as a spring does.
 pub fn Hill.release(edit self, basin: Size, dye: Dye) {
   require basin < @water.size
+  claim laws.is_release(old @state(), @state(), basin, dye)
   claim @released.count(dye) == old @released.count(dye) + 1
   claim @released.total() == old @released.total() + 1
 
@@ -67,7 +79,7 @@ pub fn Hill.release(edit self, basin: Size, dye: Dye) {
 
 // Notching a lip may join two pools, and raising one may part a lake. Neither touches the water.
 pub fn Hill.carve(edit self, lip: Size, change: Int) {
-  claim identical(self, Hill { ..old self, stone: @stone })
+  claim laws.is_carving(old @state(), @state(), lip, change)
 
   @stone.carve(lip, change)
 }
@@ -76,7 +88,6 @@ pub fn Hill.tick(edit self) {
   claim @released == old @released and identical(@stone, old @stone)
   claim keeps_stains(old @stains, @stains)
 
-  @ticks += 1
   @land_drops()
   var is_settled = List.filled(@water.size, false)
   for basin in 0..is_settled.size {
@@ -98,14 +109,27 @@ spec fn keeps_stains(before: [Drops], after: [Drops]) -> Bool {
   }
 }
 
+// Moves the clock on, and lands the drops that are then due.
 fn Hill.land_drops(edit self) {
-  claim @falls == (old @falls).filter(fall => fall.lands_at > @ticks)
+  claim laws.is_landing(old @state(), @state())
 
+  @ticks += 1
   var in_the_air = List<Fall>()
   for at, fall in @falls {
     invariant every dye: Dye {
       amount(@water, dye) + falling(in_the_air, dye) + @gone.count(dye)
         == amount(old @water, dye) + falling(@falls[..at], dye) + old @gone.count(dye)
+    }
+
+    invariant every dye: Dye {
+      @gone.count(dye) == old @gone.count(dye) + landing(@falls[..at], @ticks, none, dye)
+    }
+
+    invariant every dye: Dye {
+      every basin in 0..@water.size {
+        @water[basin].count(dye)
+          == old @water[basin].count(dye) + landing(@falls[..at], @ticks, basin, dye)
+      }
     }
 
     if fall.lands_at > @ticks {
@@ -123,8 +147,7 @@ fn Hill.land_drops(edit self) {
 // Shares out a lake's water, which is all that merging does to it. The lake may part on the way.
 fn Hill.level_out(edit self, lake: Pool) {
   proved require lake.is_whole(@stone, @water)
-  claim currents.is_rearranged(old @water, @water, lake.basins)
-  claim identical(self, Hill { ..old self, water: @water, rng: @rng })
+  claim laws.is_leveling(old @state(), @state(), lake)
 
   // An odd drop that could spill is drawn to the outlet, so a lake drains until it's exactly full.
   var favored: Size? = none
@@ -141,33 +164,19 @@ fn Hill.level_out(edit self, lake: Pool) {
 fn Hill.overflow(edit self, pool: Pool, outlet: Outlet) {
   proved require pool.is_whole(@stone, @water)
   proved require pool.has_outlet(@stone, outlet) and pool.is_lowest_outlet(@stone, outlet.lip)
-  spec edge = pool.basins[outlet.member]
-  spec brim = (old @stone).heights[outlet.lip]
-
-  // It spills if and only if its water stands above the lip, and only what stands above it.
-  claim (@falls.size > old @falls.size) == (old @level(edge) > brim)
-  claim @level(edge) >= min(old @level(edge), brim)
-
-  // Each drop that spills is counted in the lip's stain.
-  claim every dye: Dye {
-    @stains[outlet.lip].count(dye) - old @stains[outlet.lip].count(dye)
-      == falling(@falls, dye) - falling(old @falls, dye)
-  }
-
+  claim laws.is_overflow(old @state(), @state(), pool, outlet)
   claim keeps_stains(old @stains, @stains)
-
-  // The drops come from the basin at that lip, and head for its far side, which is never uphill.
-  claim every other in 0..@water.size { other == edge or @water[other] == old @water[other] }
-  claim every i in old @falls.size..@falls.size {
-    @falls[i].source == :lip(outlet.lip)
-      and @falls[i].into == @stone.lips[outlet.lip].across(edge)
-      and if @falls[i].into is some(below) { @level(below) < brim }
-  }
 
   (basin, lip) = (pool.basins[outlet.member], outlet.lip)
   into = @stone.lips[lip].across(basin)
   head = @level(basin) - @stone.heights[lip]
-  for _ in 0..head.ceil_div(outflow_divisor) {
+  for spilled in 0..head.ceil_div(outflow_divisor) {
+    invariant @falls.size == old @falls.size + spilled
+    invariant @water[basin].total() == old @water[basin].total() - spilled
+    invariant @falls[..old @falls.size] == old @falls
+    invariant laws.gains(@water, old @water, basin, @falls[old @falls.size..])
+    invariant laws.gains(old @stains, @stains, lip, @falls[old @falls.size..])
+
     dye = @water[basin].draw(edit @rng)
     @stains[lip].add(dye)
     @falls.push(Fall { dye, source: :lip(lip), into, lands_at: @ticks + fall_ticks })
