@@ -11,7 +11,9 @@ pub spec fn amount(water: [Drops], dye: Dye) -> Int { water.sum(drops => drops.c
 pub spec fn is_rearranged(before: [Drops], after: [Drops], basins: [Size]) -> Bool {
   after.size == before.size
     and every dye: Dye { amount(after, dye) == amount(before, dye) }
-    and every basin in 0..after.size { basins.has(basin) or after[basin] == before[basin] }
+    and every basin, drops in after {
+      basins.any(member => member == basin) or drops == before[basin]
+    }
 }
 
 // Moves a lake toward one level. If its drops don't divide evenly, the first odd one goes to the

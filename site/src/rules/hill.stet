@@ -3,6 +3,7 @@
 import random { Rng }
 import ./currents { amount }
 import ./drops { Drops, Dye }
+import ./history { History }
 import ./laws { State, falling, landing }
 import ./pools { Outlet, Pool }
 import ./stone { Stone }
@@ -28,7 +29,18 @@ pub type Hill {
   pub readonly gone: Drops = Drops {},
   pub readonly ticks: Int = 0,
   rng: Rng,
+  history: ProofOnly<History>,
 }
+  // Nothing has ever happened to it but what laws.stet allows. That binds any method that's added.
+  claim identical(@history.now(), State {
+    stone: @stone,
+    water: @water,
+    stains: @stains,
+    falls: @falls,
+    released: @released,
+    gone: @gone,
+    ticks: @ticks,
+  })
   // Every drop of each color is in a pool, in a fall, or gone off the hill.
   claim every dye: Dye {
     @released.count(dye) == amount(@water, dye) + falling(@falls, dye) + @gone.count(dye)
@@ -36,9 +48,13 @@ pub type Hill {
   claim @water.size == @stone.floors.size and @stains.size == @stone.lips.size
 
 pub fn Hill.new(take stone: Stone) -> Hill {
+  claim identical(result.stone, stone) and result.released.total() == 0
+  claim every stain in result.stains { stain.total() == 0 }
+
   water = List.filled(stone.floors.size, Drops {})
   stains = List.filled(stone.lips.size, Drops {})
-  Hill { stone, water, stains, rng: random.new(1) }
+  spec dry = State { stone, water, stains, falls: [], released: Drops {}, gone: Drops {}, ticks: 0 }
+  Hill { stone, water, stains, rng: random.new(1), history: proof_only(History.starting_at(dry)) }
 }
 
 spec fn Hill.state(self) -> State {
@@ -75,6 +91,8 @@ pub fn Hill.release(edit self, basin: Size, dye: Dye) {
 
   @released.add(dye)
   @falls.push(Fall { dye, source: :spring, into: basin, lands_at: @ticks + fall_ticks })
+  spec after = State { ..@history.now(), released: @released, falls: @falls }
+  @history = proof_only(@history.then(:release(basin, dye), after))
 }
 
 // Notching a lip may join two pools, and raising one may part a lake. Neither touches the water.
@@ -82,6 +100,8 @@ pub fn Hill.carve(edit self, lip: Size, change: Int) {
   claim laws.is_carving(old @state(), @state(), lip, change)
 
   @stone.carve(lip, change)
+  spec after = State { ..@history.now(), stone: @stone }
+  @history = proof_only(@history.then(:carving(lip, change), after))
 }
 
 pub fn Hill.tick(edit self) {
@@ -142,6 +162,8 @@ fn Hill.land_drops(edit self) {
   }
 
   @falls = in_the_air
+  spec after = State { ..@history.now(), water: @water, falls: @falls, gone: @gone, ticks: @ticks }
+  @history = proof_only(@history.then(:landing, after))
 }
 
 // Shares out a lake's water, which is all that merging does to it. The lake may part on the way.
@@ -158,6 +180,8 @@ fn Hill.level_out(edit self, lake: Pool) {
 
   currents.level_out(@stone, edit @water, lake, favored, edit @rng)
   currents.stir(@stone, edit @water, lake, edit @rng)
+  spec after = State { ..@history.now(), water: @water }
+  @history = proof_only(@history.then(:leveling(lake), after))
 }
 
 // This is the only place where a drop leaves a pool.
@@ -176,9 +200,15 @@ fn Hill.overflow(edit self, pool: Pool, outlet: Outlet) {
     invariant @falls[..old @falls.size] == old @falls
     invariant laws.gains(@water, old @water, basin, @falls[old @falls.size..])
     invariant laws.gains(old @stains, @stains, lip, @falls[old @falls.size..])
+    invariant every fall in @falls[old @falls.size..] {
+      fall.source == :lip(lip) and fall.into == into and fall.lands_at == @ticks + fall_ticks
+    }
 
     dye = @water[basin].draw(edit @rng)
     @stains[lip].add(dye)
     @falls.push(Fall { dye, source: :lip(lip), into, lands_at: @ticks + fall_ticks })
   }
+
+  spec after = State { ..@history.now(), water: @water, stains: @stains, falls: @falls }
+  @history = proof_only(@history.then(:overflow(pool, outlet), after))
 }

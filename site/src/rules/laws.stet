@@ -16,6 +16,23 @@ pub data State {
   ticks: Int,
 } where water.size == stone.floors.size and stains.size == stone.lips.size
 
+pub type Event =
+  | release(basin: Size, dye: Dye)
+  | carving(lip: Size, change: Int)
+  | landing
+  | leveling(lake: Pool)
+  | overflow(pool: Pool, outlet: Outlet)
+
+pub spec fn is_lawful(before: State, event: Event, after: State) -> Bool {
+  match event {
+    :release(basin, dye) => is_release(before, after, basin, dye)
+    :carving(lip, change) => is_carving(before, after, lip, change)
+    :landing => is_landing(before, after)
+    :leveling(lake) => is_leveling(before, after, lake)
+    :overflow(pool, outlet) => is_overflow(before, after, pool, outlet)
+  }
+}
+
 pub spec fn falling(falls: [Fall], dye: Dye) -> Int { falls.count(fall => fall.dye == dye) }
 
 // A spring puts one new drop in the air.

@@ -50,7 +50,8 @@ pub fn Pool.is_lake(self) -> Bool { @basins.size > 1 }
 // Whether these basins are exactly one body of water: drowned lips join them all, and no drowned
 // lip leads anywhere else.
 pub spec fn Pool.is_whole(self, stone: Stone, water: [Drops]) -> Bool {
-  @lies_in(stone)
+  water.size == stone.floors.size
+    and @lies_in(stone)
     and every link in @links { is_drowned(stone, water, link.lip) }
     and every lip in 0..stone.lips.size {
       if is_drowned(stone, water, lip) { not @is_outlet(stone, lip) }

@@ -4,6 +4,9 @@
 // A lip can be built this far above the higher of the floors beside it.
 pub const tallest_rim = 96
 
+// Floors are kept this near to zero so that no level can overflow. The page's are below 1,000.
+const farthest_floor = 1 << 40
+
 // The low point of the rim between two basins. With no `lower` basin, it leads off the hill.
 pub data Lip { upper: Size, lower: Size? }
 
@@ -30,6 +33,7 @@ pub type Stone {
   pub readonly heights: List<Int> = [],
 }
   claim @rims.size == @floors.size and @heights.size == @lips.size
+  claim every floor in @floors { -farthest_floor <= floor <= farthest_floor }
   // A basin's rim has all of the lips that touch it, and no others.
   claim every basin, rim in @rims {
     every id in rim { id < @lips.size and @lips[id].touches(basin) }
@@ -55,6 +59,7 @@ fn footing(floors: [Int], lip: Lip) -> Int {
 }
 
 pub fn Stone.new(floors: [Int]) -> Stone {
+  require floors.all(floor => -farthest_floor <= floor <= farthest_floor)
   claim result.floors == floors and result.lips.is_empty()
 
   Stone { floors, rims: List.filled(floors.size, List<Size>()) }
