@@ -16,21 +16,36 @@ pub spec fn is_rearranged(before: [Drops], after: [Drops], basins: [Size]) -> Bo
     }
 }
 
+// Whether each basin that has sunk still stands at least as high as one of its own lips.
+pub spec fn is_held_back(stone: Stone, before: [Drops], after: [Drops]) -> Bool {
+  before.size == stone.floors.size
+    and after.size == before.size
+    and every basin, rim in stone.rims {
+      after[basin].total() >= before[basin].total()
+        or any lip in rim { level(stone, after, basin) >= stone.heights[lip] }
+    }
+}
+
 // Moves a lake toward one level. If its drops don't divide evenly, the first odd one goes to the
 // basin that's at `favored` in its list.
 pub fn level_out(stone: Stone, edit water: List<Drops>, lake: Pool, favored: Size?, edit rng: Rng) {
   proved require lake.lies_in(stone) and water.size == stone.floors.size
   claim is_rearranged(old water, water, lake.basins)
+  claim is_held_back(stone, old water, water)
 
   // The links form a tree. Spare drops are gathered toward its root, and then dealt back out.
   var spare = spare_drops(lake.basins.map(basin => level(stone, water, basin)), favored)
   for i, link in reverse lake.links {
+    invariant is_held_back(stone, old water, water)
+
     (child, parent) = (lake.basins[i + 1], lake.basins[link.parent])
     spare[link.parent] += spare[i + 1]
     pour(stone, edit water, link.lip, child, parent, spare[i + 1], edit rng)
   }
 
   for i, link in lake.links {
+    invariant is_held_back(stone, old water, water)
+
     (child, parent) = (lake.basins[i + 1], lake.basins[link.parent])
     pour(stone, edit water, link.lip, parent, child, -spare[i + 1], edit rng)
   }
@@ -62,6 +77,8 @@ fn pour(
 
   // Water that's behind a lip stays there, which is what parts a lake as it drains.
   claim level(stone, water, from) >= min(level(stone, old water, from), stone.heights[lip])
+  claim water[to].total() >= old water[to].total()
+  claim is_held_back(stone, old water, water)
 
   for _ in 0..most {
     invariant is_rearranged(old water, water, [from, to])
@@ -77,6 +94,7 @@ fn pour(
 pub fn stir(stone: Stone, edit water: List<Drops>, lake: Pool, edit rng: Rng) {
   proved require lake.lies_in(stone) and water.size == stone.floors.size
   claim is_rearranged(old water, water, lake.basins)
+  claim every basin, drops in water { drops.total() == old water[basin].total() }
 
   for i, link in lake.links {
     if not pools.is_drowned(stone, water, link.lip) { continue }

@@ -46,6 +46,12 @@ pub type Hill {
     @released.count(dye) == amount(@water, dye) + falling(@falls, dye) + @gone.count(dye)
   }
   claim @water.size == @stone.floors.size and @stains.size == @stone.lips.size
+  // Each drop in the air is soon to land, and its lip and its basin are this hill's.
+  claim every fall in @falls {
+    @ticks < fall.lands_at <= @ticks + fall_ticks
+      and (if fall.into is some(basin) { basin < @water.size })
+      and (if fall.source is :lip(lip) { lip < @stains.size })
+  }
 
 pub fn Hill.new(take stone: Stone) -> Hill {
   claim identical(result.stone, stone) and result.released.total() == 0
@@ -106,11 +112,29 @@ pub fn Hill.carve(edit self, lip: Size, change: Int) {
 
 pub fn Hill.tick(edit self) {
   claim @released == old @released and identical(@stone, old @stone)
+  claim @ticks == old @ticks + 1
   claim keeps_stains(old @stains, @stains)
 
+  // Each stain gains just the drops that have now spilled over its own lip.
+  claim are_stained_by(old @stains, @stains, @falls, @ticks)
+
+  // The only drops that leave the hill are those that were already falling off it.
+  claim every dye: Dye {
+    @gone.count(dye) == old @gone.count(dye) + landing(old @falls, @ticks, none, dye)
+  }
+
+  // No basin leaks.
+  claim currents.is_held_back(@stone, old @water, @water)
+
   @land_drops()
+  spec landed = self
   var is_settled = List.filled(@water.size, false)
   for basin in 0..is_settled.size {
+    invariant @ticks == landed.ticks and @gone == landed.gone and @released == landed.released
+    invariant identical(@stone, old @stone)
+    invariant are_stained_by(old @stains, @stains, @falls, @ticks)
+    invariant currents.is_held_back(@stone, old @water, @water)
+
     if is_settled[basin] or @water[basin].total() == 0 { continue }
     var pool = @pool_around(basin)
     if pool.is_lake() {
@@ -127,6 +151,24 @@ spec fn keeps_stains(before: [Drops], after: [Drops]) -> Bool {
   after.size == before.size and every lip in 0..before.size {
     every dye: Dye { after[lip].count(dye) >= before[lip].count(dye) }
   }
+}
+
+spec fn are_stained_by(before: [Drops], after: [Drops], falls: [Fall], tick: Int) -> Bool {
+  after.size == before.size and every lip in 0..before.size {
+    every dye: Dye {
+      after[lip].count(dye) == before[lip].count(dye) + crossing(falls, tick, lip, dye)
+    }
+  }
+}
+
+// How many drops of a color spilled over a lip at this tick.
+spec fn crossing(falls: [Fall], tick: Int, lip: Int, dye: Dye) -> Int {
+  falls.count(
+    fall => fall.lands_at == tick + fall_ticks
+      and fall.dye == dye
+      and fall.source is :lip(crossed)
+      and crossed == lip
+  )
 }
 
 // Moves the clock on, and lands the drops that are then due.
@@ -170,6 +212,7 @@ fn Hill.land_drops(edit self) {
 fn Hill.level_out(edit self, lake: Pool) {
   proved require lake.is_whole(@stone, @water)
   claim laws.is_leveling(old @state(), @state(), lake)
+  claim currents.is_held_back(@stone, old @water, @water)
 
   // An odd drop that could spill is drawn to the outlet, so a lake drains until it's exactly full.
   var favored: Size? = none
@@ -189,7 +232,13 @@ fn Hill.overflow(edit self, pool: Pool, outlet: Outlet) {
   proved require pool.is_whole(@stone, @water)
   proved require pool.has_outlet(@stone, outlet) and pool.is_lowest_outlet(@stone, outlet.lip)
   claim laws.is_overflow(old @state(), @state(), pool, outlet)
-  claim keeps_stains(old @stains, @stains)
+  claim currents.is_held_back(@stone, old @water, @water)
+  claim every id in 0..@stains.size {
+    every dye: Dye {
+      @stains[id].count(dye) - old @stains[id].count(dye)
+        == crossing(@falls, @ticks, id, dye) - crossing(old @falls, @ticks, id, dye)
+    }
+  }
 
   (basin, lip) = (pool.basins[outlet.member], outlet.lip)
   into = @stone.lips[lip].across(basin)
