@@ -24,7 +24,7 @@ pub fn Survey.new(hill: Hill) -> Survey {
   for basin, drops in hill.water {
     if is_counted[basin] or drops.total() == 0 { continue }
     pool = hill.pool_around(basin)
-    for member in pool.basins { is_counted[member] = true }
+    pool.mark(edit is_counted)
     survey.wet_basins += pool.basins.size
     if pool.is_lake() {
       survey.lakes += 1

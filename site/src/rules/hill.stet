@@ -79,7 +79,11 @@ pub fn Hill.level(self, basin: Size) -> Int { pools.level(@stone, @water, basin)
 
 pub fn Hill.is_drowned(self, lip: Size) -> Bool { pools.is_drowned(@stone, @water, lip) }
 
-pub fn Hill.pool_around(self, basin: Size) -> Pool { Pool.around(@stone, @water, basin) }
+pub fn Hill.pool_around(self, basin: Size) -> Pool {
+  claim result.basins.has(basin) and result.is_whole(@stone, @water)
+
+  Pool.around(@stone, @water, basin)
+}
 
 // The lip of each drop that spilled in the last tick.
 pub fn Hill.just_crossed(self) -> List<Size> {
@@ -126,6 +130,11 @@ pub fn Hill.tick(edit self) {
   // No basin leaks.
   claim currents.is_held_back(@stone, old @water, @water)
 
+  // No pool is passed over.
+  claim every basin, drops in old @water {
+    if drops.total() > 0 { had_its_turn(basin) }
+  }
+
   @land_drops()
   spec landed = self
   var is_settled = List.filled(@water.size, false)
@@ -134,6 +143,13 @@ pub fn Hill.tick(edit self) {
     invariant identical(@stone, old @stone)
     invariant are_stained_by(old @stains, @stains, @falls, @ticks)
     invariant currents.is_held_back(@stone, old @water, @water)
+    invariant every done in 0..basin {
+      if old @water[done].total() > 0 { is_settled[done] }
+    }
+
+    invariant every other, is_done in is_settled {
+      if is_done { had_its_turn(other) }
+    }
 
     if is_settled[basin] or @water[basin].total() == 0 { continue }
     var pool = @pool_around(basin)
@@ -143,8 +159,14 @@ pub fn Hill.tick(edit self) {
     }
 
     if pool.lowest_outlet(@stone) is some(outlet) { @overflow(pool, outlet) }
-    for member in pool.basins { is_settled[member] = true }
+    pool.mark(edit is_settled)
   }
+}
+
+// Whether a basin's pool was given its turn to overflow, or else has no outlet at all.
+spec fn had_its_turn(basin: Size) -> Bool {
+  (any Hill.overflow(_, pool, _) returned _ { pool.basins.has(basin) })
+    or any Pool.lowest_outlet(pool, _) returned none { pool.basins.has(basin) }
 }
 
 spec fn keeps_stains(before: [Drops], after: [Drops]) -> Bool {

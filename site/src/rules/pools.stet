@@ -47,6 +47,14 @@ spec fn are_distinct(basins: [Size]) -> Bool {
 
 pub fn Pool.is_lake(self) -> Bool { @basins.size > 1 }
 
+// Sets the flag of each of its basins, so that a walk over the hill meets it only once.
+pub fn Pool.mark(self, edit flags: List<Bool>) {
+  claim flags.size == old flags.size
+  claim every basin, flag in flags { flag == (old flags[basin] or @basins.has(basin)) }
+
+  for basin in @basins { flags[basin] = true }
+}
+
 // Whether these basins are exactly one body of water: drowned lips join them all, and no drowned
 // lip leads anywhere else.
 pub spec fn Pool.is_whole(self, stone: Stone, water: [Drops]) -> Bool {
