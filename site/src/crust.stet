@@ -27,6 +27,8 @@ pub fn Crust.new(lip_count: Size) -> Crust {
 
 // Call this after each tick of the hill.
 pub fn Crust.grow(edit self, edit hill: Hill) {
+  claim hill.is_only_carved_from(old hill)
+
   for lip in hill.just_crossed() {
     @drops_until_layer[lip] -= 1
     if @drops_until_layer[lip] == 0 {

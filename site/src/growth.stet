@@ -23,6 +23,8 @@ const narrowest_lip = 4
 data Edge { y: F32, descent: F32, bowl: Size? }
 
 pub fn lay_out(edit rng: Rng) -> (Terraces, Stone) {
+  claim result.0.shows(result.1) and result.1.floors.size == 1000
+
   // About one hillside in seven has a bowl with no way down, and is grown again.
   var terraces = grow_hillside(edit rng)
   while Set.of(terraces.lips.map(lip => lip.upper)).size < basin_count {
@@ -36,6 +38,8 @@ pub fn lay_out(edit rng: Rng) -> (Terraces, Stone) {
 }
 
 fn grow_hillside(edit rng: Rng) -> Terraces {
+  claim result.bowls.size == basin_count and result.spans.size == result.lips.size
+
   land = Land { offset: F32(rng.below(500)) }
   var edges = List.filled_by(column_count, column => {
     edge_at(land, column, land.skyline(x_of(column)), none)
@@ -60,6 +64,8 @@ fn grow_hillside(edit rng: Rng) -> Terraces {
 // Floors follow the land, but a basin that's drawn below a tall wall is never above the one behind
 // it.
 fn floors_of(terraces: Terraces) -> List<Int> {
+  claim result.size == terraces.bowls.size
+
   var floors = terraces.bowls.map(bowl => terraces.land.floor(bowl.center))
   for id, lip in terraces.lips {
     lower = lip.lower else continue
@@ -113,6 +119,8 @@ fn slide_out(bowl: Bowl, edges: [Edge]) -> Bowl {
 }
 
 fn add_bowl(edit terraces: Terraces, bowl: Bowl, edit edges: List<Edge>) {
+  claim terraces.bowls.size == old terraces.bowls.size + 1
+
   basin = terraces.bowls.size
   terraces.bowls.push(bowl)
   first = column_of(bowl.center.x - bowl.radius.x)

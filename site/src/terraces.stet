@@ -2,7 +2,7 @@
 import shading { Vec2, clamp, vec2 }
 import ./bowl { Bowl }
 import ./land { Land }
-import ./rules/stone { Lip }
+import ./rules/stone { Lip, Stone }
 
 // Where a lip is in the picture: the stretch of its upper bowl's rim from `left` to `right`.
 pub data Span { left: F32, right: F32 }
@@ -17,6 +17,10 @@ pub data Terraces {
   bowls: List<Bowl> = [],
   spans: List<Span> = [],
   lips: List<Lip> = [],
+}
+
+pub spec fn Terraces.shows(self, stone: Stone) -> Bool {
+  @bowls.size == stone.floors.size and @lips == stone.lips and @spans.size == @lips.size
 }
 
 // The point of the rim where a lip is lowest.
@@ -37,6 +41,8 @@ pub fn Terraces.basin_at(self, point: Vec2) -> Size? {
 }
 
 pub fn Terraces.nearest_basin(self, point: Vec2) -> Size {
+  claim result < @bowls.size or @bowls.is_empty()
+
   if @basin_at(point) is some(basin) { return basin }
   var best: Size = 0
   for basin, bowl in @bowls {

@@ -33,6 +33,9 @@ pub type World {
   pub grows_crust: Bool = true,
   crust: Crust,
 }
+  // The picture has just the basins and lips that the water goes by.
+  claim @terraces.shows(@hill.stone)
+  claim every spring in @springs { spring.basin < @hill.water.size }
 
 pub fn World.new(seed: Int) -> World {
   var rng = random.new(seed)

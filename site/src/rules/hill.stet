@@ -75,6 +75,13 @@ spec fn Hill.state(self) -> State {
   }
 }
 
+// Whether nothing differs but the heights of lips.
+pub spec fn Hill.is_only_carved_from(self, before: Hill) -> Bool {
+  @stone.floors == before.stone.floors
+    and @stone.lips == before.stone.lips
+    and identical(@state(), State { ..before.state(), stone: @stone })
+}
+
 pub fn Hill.level(self, basin: Size) -> Int { pools.level(@stone, @water, basin) }
 
 pub fn Hill.is_drowned(self, lip: Size) -> Bool { pools.is_drowned(@stone, @water, lip) }
