@@ -2,6 +2,7 @@
 // another is lower, and streams wander over the hill by themselves. A lip that has grown too tall
 // breaks.
 import ./rules/hill { Hill }
+import ./rules/stone { Stone }
 
 // A lip rises by `growth` each time that this many more drops have spilled over it.
 const drops_per_layer = 450
@@ -14,6 +15,8 @@ const broken_rise = 17
 
 // `drops_until_layer` has a countdown for each lip.
 pub type Crust { drops_until_layer: List<Int> }
+  // No countdown slips past zero, which would stop that lip from ever growing again.
+  claim every drops in @drops_until_layer { 1 <= drops <= 450 }
 
 // The countdowns are staggered, or all the lips of a stream would rise at once.
 pub fn Crust.new(lip_count: Size) -> Crust {
@@ -28,13 +31,28 @@ pub fn Crust.new(lip_count: Size) -> Crust {
 // Call this after each tick of the hill.
 pub fn Crust.grow(edit self, edit hill: Hill) {
   claim hill.is_only_carved_from(old hill)
+  claim is_weathered(old hill.stone, hill.stone, (old hill).just_crossed())
 
-  for lip in hill.just_crossed() {
+  crossed = hill.just_crossed()
+  for lip in crossed {
+    invariant is_weathered(old hill.stone, hill.stone, crossed)
+
     @drops_until_layer[lip] -= 1
     if @drops_until_layer[lip] == 0 {
       @drops_until_layer[lip] = drops_per_layer
       rise = hill.stone.rise(lip)
       hill.carve(lip, after_layer(rise) - rise)
+    }
+  }
+}
+
+// Only a lip that water has crossed may change. A dam stands, and no other lip becomes one.
+spec fn is_weathered(before: Stone, after: Stone, crossed: [Size]) -> Bool {
+  after.lips == before.lips and after.floors == before.floors and every lip in 0..before.lips.size {
+    if crossed.has(lip) and before.rise(lip) < 40 {
+      after.rise(lip) < 40
+    } else {
+      after.heights[lip] == before.heights[lip]
     }
   }
 }

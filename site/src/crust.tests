@@ -1,4 +1,4 @@
-import ./rules/stone { Lip, Stone }
+import ./rules/stone { Lip }
 
 // One basin, whose lips all lead off the hill, after this many drops have been released in it.
 fn weathered(rises: [Int], drops: Int) -> Hill {
@@ -26,4 +26,32 @@ test "the stream then moves to the lip that has become the lowest" {
 test "a lip that grows too tall breaks, but a dam that was built higher stands" {
   expect weathered([38], 38 + 450).stone.heights == [17]
   expect weathered([60], 1000).stone.heights == [60]
+}
+
+test after_layer {
+  1  => 3
+  37 => 39
+  38 => 17
+  39 => 17
+  40 => 40
+  96 => 96
+}
+
+test "each later layer takes another 450 drops" {
+  // Two of the drops stay in the basin, behind the first layer.
+  expect weathered([20], 22 + 899).stone.heights == [22]
+  expect weathered([20], 22 + 900).stone.heights == [24]
+}
+
+test "each drop of a flood counts, though many cross at once" {
+  var stone = Stone([0])
+  stone.add_lip(Lip { upper: 0, lower: none }, 20)
+  var basin = Hill(stone), crust = Crust(1)
+  for _ in 0..24 + 3 * 450 + 100 { basin.release(0, :gold) }
+  for _ in 0..100 {
+    basin.tick()
+    crust.grow(edit basin)
+  }
+
+  expect basin.stone.heights == [26]
 }

@@ -52,6 +52,12 @@ pub fn World.new(seed: Int) -> World {
 }
 
 pub fn World.tick(edit self, ticks_per_drop: Int = 5) {
+  // Each drop comes from a spring, in that spring's basin and color.
+  claim before Hill.release(_, basin, dye) { (old @springs).has(Spring { basin, dye }) }
+  claim @hill.ticks == old @hill.ticks + 1
+  claim @springs == old @springs and @grows_crust == old @grows_crust
+  claim @grows_crust or identical(@hill.stone, old @hill.stone)
+
   for turn, spring in @springs {
     if (@hill.ticks + turn) % ticks_per_drop == 0 { @hill.release(spring.basin, spring.dye) }
   }
@@ -60,7 +66,11 @@ pub fn World.tick(edit self, ticks_per_drop: Int = 5) {
   if @grows_crust { @crust.grow(edit @hill) }
 }
 
-pub fn World.carve(edit self, lip: Size, change: Int) { @hill.carve(lip, change) }
+pub fn World.carve(edit self, lip: Size, change: Int) {
+  claim @hill.is_only_carved_from(old @hill) and @springs == old @springs
+
+  @hill.carve(lip, change)
+}
 
 // Where a spring is in the picture.
 pub fn World.mouth(self, spring: Size) -> Vec2 {
@@ -77,10 +87,26 @@ pub fn World.spring_at(self, point: Vec2) -> Size? {
 
 // Moves a spring to the basin that's nearest to a point, unless that one has a spring already.
 pub fn World.move_spring(edit self, spring: Size, point: Vec2) {
+  require spring < @springs.size
+  claim @differs_only_in(spring, old self) and @springs[spring].dye == old @springs[spring].dye
+  claim @springs == old @springs
+    or every other in old @springs { other.basin != @springs[spring].basin }
+
   basin = @terraces.nearest_basin(point)
   if not @springs.any(other => other.basin == basin) { @springs[spring].basin = basin }
 }
 
 pub fn World.change_dye(edit self, spring: Size) {
+  claim @differs_only_in(spring, old self) and @springs[spring].basin == old @springs[spring].basin
+  claim @springs[spring].dye != old @springs[spring].dye
+
   @springs[spring].dye = Dye.all[(Int(@springs[spring].dye) + 1) % Dye.all.size]
+}
+
+spec fn World.differs_only_in(self, spring: Size, before: World) -> Bool {
+  identical(@hill, before.hill)
+    and @springs.size == before.springs.size
+    and every other in 0..@springs.size {
+      other == spring or @springs[other] == before.springs[other]
+    }
 }

@@ -94,6 +94,11 @@ pub fn Hill.pool_around(self, basin: Size) -> Pool {
 
 // The lip of each drop that spilled in the last tick.
 pub fn Hill.just_crossed(self) -> List<Size> {
+  claim every lip: Size {
+    result.count(crossed => crossed == lip)
+      == @falls.count(fall => fall.lands_at == @ticks + fall_ticks and fall.source == :lip(lip))
+  }
+
   @falls.filter_map(fall => {
     if fall.lands_at == @ticks + fall_ticks and fall.source is :lip(lip) { some(lip) } else { none }
   })
