@@ -12,6 +12,9 @@ import ./play
 import ./readouts { PoolCard, Totals }
 import ./toolbar { Toolbar }
 
+// No handler throws the hill away without asking.
+claim before play.start_over(_) { dialog.confirm returned true }
+
 var screen: HTMLCanvasElement? = none
 var has_gpu: Bool? = none
 

@@ -28,11 +28,26 @@ pub type Hand {
   pub readonly lip: Size? = none,
   wait: F64 = 0.0,
 }
+  // Look never takes hold of a rim or a spring.
+  claim if @tool == :look { @lip is none and @grip is :empty | :panning }
 
 pub fn Hand.new() -> Hand { Hand {} }
 
+// What one event may do to the world. No hand ever moves a drop.
+spec fn Hand.may_change(self, before: World, after: World) -> Bool {
+  match @grip {
+    :empty | :panning => identical(after, before)
+    :poised | :carving => is_only_carved(before, after)
+    :carrying(_) => identical(after.hill, before.hill)
+  }
+}
+
+spec fn is_only_carved(before: World, after: World) -> Bool {
+  after.hill.is_only_carved_from(before.hill) and after.springs == before.springs
+}
+
 pub fn Hand.choose(edit self, tool: Tool, world: World) {
-  @tool = tool
+  self = Hand { tool, position: @position }
   @let_go(world)
 }
 
@@ -49,6 +64,8 @@ pub fn Hand.press(edit self, point: Vec2, world: World) {
 }
 
 pub fn Hand.move(edit self, point: Vec2, edit world: World) {
+  claim (old self).may_change(old world, world)
+
   match @grip {
     :empty => @hover(point, world)
     :poised | :carving => @drag(point, edit world)
@@ -60,12 +77,16 @@ pub fn Hand.move(edit self, point: Vec2, edit world: World) {
 }
 
 pub fn Hand.pass_time(edit self, seconds: F64, edit world: World) {
+  claim (old self).may_change(old world, world)
+
   if @grip is not :poised | :carving { return }
   @wait -= seconds
   if @wait <= 0.0 { @strike(edit world) }
 }
 
 pub fn Hand.lift(edit self, was_tap: Bool, edit world: World) {
+  claim (old self).may_change(old world, world) and @grip == :empty
+
   if @grip == :poised { @strike(edit world) }
   if was_tap and @grip is :carrying(spring) { world.change_dye(spring) }
   @let_go(world)
@@ -89,6 +110,8 @@ fn Hand.hover(edit self, point: Vec2, world: World) {
 
 // Strikes each rim on the way to a point, however fast the pointer went.
 fn Hand.drag(edit self, to: Vec2, edit world: World) {
+  proved require @tool != :look
+
   if @grip == :poised { @strike(edit world) }
   from = @position else to
   steps = ((to - from).length() / drag_reach).to_int_clamped(1, 1000)
@@ -102,6 +125,8 @@ fn Hand.drag(edit self, to: Vec2, edit world: World) {
 }
 
 fn Hand.strike(edit self, edit world: World) {
+  proved require @tool != :look
+
   (@grip, @wait) = (:carving, stroke_seconds)
   if @lip is some(lip) { world.carve(lip, @tool.stroke) }
 }

@@ -6,6 +6,8 @@ pub data Ledger { released: Int, in_pools: Int, in_falls: Int, gone: Int }
 
 pub fn Ledger.new(hill: Hill) -> Ledger {
   claim result.released == result.in_pools + result.in_falls + result.gone
+  claim result.in_pools == hill.water.sum(drops => drops.total())
+  claim result.in_falls == hill.falls.size and result.gone == hill.gone.total()
 
   var in_pools = 0, in_falls = 0
   for dye in Dye.all {
@@ -39,10 +41,20 @@ pub fn Survey.new(hill: Hill) -> Survey {
 pub data Sounding { basins: List<Size>, water: Drops, outlet: Size?, room: Int }
 
 pub fn Sounding.new(hill: Hill, basin: Size) -> Sounding {
+  spec whole = hill.pool_around(basin)
+  claim result.basins == whole.basins
+  claim every dye: Dye {
+    result.water.count(dye) == result.basins.sum(member => hill.water[member].count(dye))
+  }
+
+  claim every lip in 0..hill.stone.lips.size {
+    (result.outlet is some(outlet) and outlet == lip) == whole.is_lowest_outlet(hill.stone, lip)
+  }
+
   pool = hill.pool_around(basin)
   var water = Drops {}
-  for member in pool.basins {
-    for dye in Dye.all { water.add(dye, amount: hill.water[member].count(dye)) }
+  for dye in Dye.all {
+    water.add(dye, amount: pool.basins.sum(member => hill.water[member].count(dye)))
   }
 
   outlet = pool.lowest_outlet(hill.stone)?.lip
