@@ -4,6 +4,8 @@
 import ./rules/hill { Hill }
 import ./rules/stone { Stone }
 
+must only panic explicitly
+
 // A lip rises by `growth` each time that this many more drops have spilled over it.
 const drops_per_layer = 450
 const growth = 2
@@ -14,7 +16,7 @@ const breaking_rise = 40
 const broken_rise = 17
 
 // `drops_until_layer` has a countdown for each lip.
-pub type Crust { drops_until_layer: List<Int> }
+pub type Crust { pub readonly drops_until_layer: List<Int> }
   // No countdown slips past zero, which would stop that lip from ever growing again.
   claim every drops in @drops_until_layer { 1 <= drops <= 450 }
 
@@ -30,6 +32,8 @@ pub fn Crust.new(lip_count: Size) -> Crust {
 
 // Call this after each tick of the hill.
 pub fn Crust.grow(edit self, edit hill: Hill) {
+  proved require @drops_until_layer.size == hill.stone.lips.size
+  claim @drops_until_layer.size == old @drops_until_layer.size
   claim hill.is_only_carved_from(old hill)
   claim is_weathered(old hill.stone, hill.stone, (old hill).just_crossed())
 

@@ -33,6 +33,12 @@ pub type Hand {
 
 pub fn Hand.new() -> Hand { Hand {} }
 
+// Whether the lip or spring that it holds is one that this world has.
+pub fn Hand.fits(self, world: World) -> Bool {
+  if @lip is some(lip) and lip >= world.terraces.lips.size { return false }
+  not (@grip is :carrying(spring) and spring >= world.springs.size)
+}
+
 // What one event may do to the world. No hand ever moves a drop.
 spec fn Hand.may_change(self, before: World, after: World) -> Bool {
   match @grip {
@@ -47,11 +53,17 @@ spec fn is_only_carved(before: World, after: World) -> Bool {
 }
 
 pub fn Hand.choose(edit self, tool: Tool, world: World) {
+  claim never panics
+  claim @fits(world)
+
   self = Hand { tool, position: @position }
   @let_go(world)
 }
 
 pub fn Hand.press(edit self, point: Vec2, world: World) {
+  claim never panics
+  claim @fits(world)
+
   @hover(point, world)
   @wait = first_stroke_seconds
   @grip = if @tool != :look and world.spring_at(point) is some(spring) {
@@ -64,6 +76,9 @@ pub fn Hand.press(edit self, point: Vec2, world: World) {
 }
 
 pub fn Hand.move(edit self, point: Vec2, edit world: World) {
+  require @fits(world)
+  claim never panics
+  claim @fits(world)
   claim (old self).may_change(old world, world)
 
   match @grip {
@@ -77,6 +92,9 @@ pub fn Hand.move(edit self, point: Vec2, edit world: World) {
 }
 
 pub fn Hand.pass_time(edit self, seconds: F64, edit world: World) {
+  require @fits(world)
+  claim never panics
+  claim @fits(world)
   claim (old self).may_change(old world, world)
 
   if @grip is not :poised | :carving { return }
@@ -85,6 +103,9 @@ pub fn Hand.pass_time(edit self, seconds: F64, edit world: World) {
 }
 
 pub fn Hand.lift(edit self, was_tap: Bool, edit world: World) {
+  require @fits(world)
+  claim never panics
+  claim @fits(world)
   claim (old self).may_change(old world, world) and @grip == :empty
 
   if @grip == :poised { @strike(edit world) }
@@ -110,7 +131,8 @@ fn Hand.hover(edit self, point: Vec2, world: World) {
 
 // Strikes each rim on the way to a point, however fast the pointer went.
 fn Hand.drag(edit self, to: Vec2, edit world: World) {
-  proved require @tool != :look
+  proved require @tool != :look and @fits(world)
+  claim @fits(world)
 
   if @grip == :poised { @strike(edit world) }
   from = @position else to
@@ -125,7 +147,8 @@ fn Hand.drag(edit self, to: Vec2, edit world: World) {
 }
 
 fn Hand.strike(edit self, edit world: World) {
-  proved require @tool != :look
+  proved require @tool != :look and @fits(world)
+  claim @fits(world)
 
   (@grip, @wait) = (:carving, stroke_seconds)
   if @lip is some(lip) { world.carve(lip, @tool.stroke) }

@@ -54,6 +54,8 @@ pub fn Terraces.nearest_basin(self, point: Vec2) -> Size {
 
 // The lip whose stretch of rim or wall is nearest to a point, if any is within reach.
 pub fn Terraces.lip_near(self, point: Vec2, reach: F32) -> Size? {
+  claim if result is some(lip) { lip < @spans.size }
+
   var best: Size? = none, least = reach
   for lip, span in @spans {
     x = clamp(point.x, span.left, span.right)

@@ -3,9 +3,12 @@ import random
 import shading { Vec2, vec2 }
 import ./crust { Crust }
 import ./growth
+import ./rules/counts { too_many }
 import ./rules/drops { Dye }
 import ./rules/hill { Hill }
 import ./terraces { Terraces }
+
+must only panic explicitly
 
 pub const ticks_per_second = 20
 
@@ -36,6 +39,7 @@ pub type World {
   // The picture has just the basins and lips that the water goes by.
   claim @terraces.shows(@hill.stone)
   claim every spring in @springs { spring.basin < @hill.water.size }
+  claim @crust.drops_until_layer.size == @hill.stone.lips.size
 
 pub fn World.new(seed: Int) -> World {
   var rng = random.new(seed)
@@ -52,6 +56,10 @@ pub fn World.new(seed: Int) -> World {
 }
 
 pub fn World.tick(edit self, ticks_per_drop: Int = 5) {
+  require ticks_per_drop > 0
+  claim terminates
+  claim never panics except [too_many]
+
   // Each drop comes from a spring, in that spring's basin and color.
   claim before Hill.release(_, basin, dye) { (old @springs).has(Spring { basin, dye }) }
   claim @hill.ticks == old @hill.ticks + 1
@@ -67,6 +75,7 @@ pub fn World.tick(edit self, ticks_per_drop: Int = 5) {
 }
 
 pub fn World.carve(edit self, lip: Size, change: Int) {
+  require lip < @terraces.lips.size
   claim @hill.is_only_carved_from(old @hill) and @springs == old @springs
 
   @hill.carve(lip, change)
@@ -74,10 +83,14 @@ pub fn World.carve(edit self, lip: Size, change: Int) {
 
 // Where a spring is in the picture.
 pub fn World.mouth(self, spring: Size) -> Vec2 {
+  require spring < @springs.size
+
   @terraces.bowls[@springs[spring].basin].heart() - vec2(0, 0.42)
 }
 
 pub fn World.spring_at(self, point: Vec2) -> Size? {
+  claim if result is some(spring) { spring < @springs.size }
+
   for spring in 0..@springs.size {
     if (@mouth(spring) + vec2(0, 0.1) - point).length() < 0.7 { return spring }
   }
@@ -97,6 +110,7 @@ pub fn World.move_spring(edit self, spring: Size, point: Vec2) {
 }
 
 pub fn World.change_dye(edit self, spring: Size) {
+  require spring < @springs.size
   claim @differs_only_in(spring, old self) and @springs[spring].basin == old @springs[spring].basin
   claim @springs[spring].dye != old @springs[spring].dye
 

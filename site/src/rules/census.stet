@@ -1,6 +1,10 @@
 // The figures that the page shows. Each is counted afresh, and none is worked out from the others.
+import ./counts
+import ./currents { amount }
 import ./drops { Drops, Dye }
 import ./hill { Hill }
+
+must only panic explicitly
 
 pub data Ledger { released: Int, in_pools: Int, in_falls: Int, gone: Int }
 
@@ -11,11 +15,24 @@ pub fn Ledger.new(hill: Hill) -> Ledger {
 
   var in_pools = 0, in_falls = 0
   for dye in Dye.all {
-    in_pools += hill.water.sum(drops => drops.count(dye))
+    in_pools += pooled(hill, dye)
     in_falls += hill.falls.count(fall => fall.dye == dye)
   }
 
   Ledger { released: hill.released.total(), in_pools, in_falls, gone: hill.gone.total() }
+}
+
+fn pooled(hill: Hill, dye: Dye) -> Size {
+  claim result == amount(hill.water, dye)
+
+  var total: Size = 0
+  for basin, drops in hill.water {
+    invariant total + amount(hill.water[basin..], dye) == amount(hill.water, dye)
+
+    total += drops.count(dye)
+  }
+
+  total
 }
 
 // `largest_lake` is in basins.
@@ -41,6 +58,7 @@ pub fn Survey.new(hill: Hill) -> Survey {
 pub data Sounding { basins: List<Size>, water: Drops, outlet: Size?, room: Int }
 
 pub fn Sounding.new(hill: Hill, basin: Size) -> Sounding {
+  require basin < hill.water.size
   spec whole = hill.pool_around(basin)
   claim result.basins == whole.basins
   claim every dye: Dye {
@@ -54,10 +72,14 @@ pub fn Sounding.new(hill: Hill, basin: Size) -> Sounding {
   pool = hill.pool_around(basin)
   var water = Drops {}
   for dye in Dye.all {
-    water.add(dye, amount: pool.basins.sum(member => hill.water[member].count(dye)))
+    water.add(dye, amount: add_up(pool.basins.map(member => Int(hill.water[member].count(dye)))))
   }
 
   outlet = pool.lowest_outlet(hill.stone)?.lip
-  room = outlet.map(lip => pool.basins.sum(member => hill.stone.heights[lip] - hill.level(member)))
+  room = outlet.map(
+    lip => add_up(pool.basins.map(member => hill.stone.heights[lip] - hill.level(member)))
+  )
   Sounding { basins: pool.basins, water, outlet, room: max(room else 0, 0) }
 }
+
+fn add_up(drops: [Int]) -> Int { counts.checked_sum(drops) else counts.too_many() }

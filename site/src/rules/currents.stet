@@ -1,9 +1,12 @@
 // How water moves inside a lake. It goes a drop at a time, between neighbors, so that colors spread
 // from where they came in.
 import random { Rng }
+import ./counts { too_many }
 import ./drops { Drops, Dye }
 import ./pools { Pool, level }
 import ./stone { Stone }
+
+must only panic explicitly
 
 pub spec fn amount(water: [Drops], dye: Dye) -> Int { water.sum(drops => drops.count(dye)) }
 
@@ -34,12 +37,13 @@ pub fn level_out(stone: Stone, edit water: List<Drops>, lake: Pool, favored: Siz
   claim is_held_back(stone, old water, water)
 
   // The links form a tree. Spare drops are gathered toward its root, and then dealt back out.
-  var spare = spare_drops(lake.basins.map(basin => level(stone, water, basin)), favored)
+  var spare =
+    spare_drops(lake.basins.map(basin => level(stone, water, basin)), favored) else too_many()
   for i, link in reverse lake.links {
     invariant is_held_back(stone, old water, water)
 
     (child, parent) = (lake.basins[i + 1], lake.basins[link.parent])
-    spare[link.parent] += spare[i + 1]
+    spare[link.parent] = spare[link.parent].checked_add(spare[i + 1]) else too_many()
     pour(stone, edit water, link.lip, child, parent, spare[i + 1], edit rng)
   }
 
@@ -47,17 +51,28 @@ pub fn level_out(stone: Stone, edit water: List<Drops>, lake: Pool, favored: Siz
     invariant is_held_back(stone, old water, water)
 
     (child, parent) = (lake.basins[i + 1], lake.basins[link.parent])
-    pour(stone, edit water, link.lip, parent, child, -spare[i + 1], edit rng)
+    lacking = spare[i + 1].checked_mul(-1) else too_many()
+    pour(stone, edit water, link.lip, parent, child, lacking, edit rng)
   }
 }
 
 // How far each level is above its even share. The highest basins keep the odd drops, since one that
-// wandered could drown a lip and bare it again forever.
-fn spare_drops(levels: [Int], favored: Size?) -> List<Int> {
-  (share, odd_drops) = (levels.sum().floor_div(levels.size), levels.sum().floor_mod(levels.size))
+// wandered could drown a lip and bare it again forever. It's none if they're too many to add up.
+fn spare_drops(levels: [Int], favored: Size?) -> List<Int>? {
+  proved require levels.size > 0 and every height in levels { -(1 << 60) < height < 1 << 60 }
+  claim never panics
+  claim if result is some(spare) { spare.size == levels.size }
+
+  total = try counts.checked_sum(levels)
+  (share, odd_drops) = (total.floor_div(levels.size), total.floor_mod(levels.size))
+  prove -(1 << 60) <= share <= 1 << 60
   queue = List.filled_by(levels.size, i => i).sorted_by(i => (favored != i, -levels[i]))
-  var spare = levels.map(height => height - share)
-  for i in queue[..odd_drops] { spare[i] -= 1 }
+  prove every i in queue { 0 <= i < levels.size }
+  var spare = List.filled(levels.size, 0)
+  for place, i in queue {
+    spare[i] = levels[i] - (if place < odd_drops { share + 1 } else { share })
+  }
+
   spare
 }
 

@@ -1,5 +1,8 @@
 // Water comes in whole drops, and each drop keeps its color for good.
 import random { Rng }
+import ./counts { too_many }
+
+must only panic explicitly
 
 pub table Dye | label: Str {
   turquoise   | "Turquoise"
@@ -34,11 +37,13 @@ pub fn Drops.add(edit self, dye: Dye, amount: Int = 1) {
 
   claim @total() == old @total() + amount
 
+  sum = Int(@count(dye)).checked_add(amount) else too_many()
+  count = Size.of(sum) else too_many()
   match dye {
-    :turquoise => @turquoise += amount
-    :gold => @gold += amount
-    :rose => @rose += amount
-    :indigo => @indigo += amount
+    :turquoise => @turquoise = count
+    :gold => @gold = count
+    :rose => @rose = count
+    :indigo => @indigo = count
   }
 }
 

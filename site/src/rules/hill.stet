@@ -1,12 +1,15 @@
 // The stone, and all of the water that has ever been released on it. No other module can move a
 // drop into, out of or between its basins.
 import random { Rng }
+import ./counts { too_many }
 import ./currents { amount }
 import ./drops { Drops, Dye }
 import ./history { History }
 import ./laws { State, falling, landing }
 import ./pools { Outlet, Pool }
 import ./stone { Stone }
+
+must only panic explicitly
 
 // A drop is in the air for this many ticks.
 pub const fall_ticks = 12
@@ -27,7 +30,7 @@ pub type Hill {
   pub readonly falls: List<Fall> = [],
   pub readonly released: Drops = Drops {},
   pub readonly gone: Drops = Drops {},
-  pub readonly ticks: Int = 0,
+  pub readonly ticks: Size = 0,
   rng: Rng,
   history: ProofOnly<History>,
 }
@@ -82,11 +85,20 @@ pub spec fn Hill.is_only_carved_from(self, before: Hill) -> Bool {
     and identical(@state(), State { ..before.state(), stone: @stone })
 }
 
-pub fn Hill.level(self, basin: Size) -> Int { pools.level(@stone, @water, basin) }
+pub fn Hill.level(self, basin: Size) -> Int {
+  require basin < @water.size
 
-pub fn Hill.is_drowned(self, lip: Size) -> Bool { pools.is_drowned(@stone, @water, lip) }
+  pools.level(@stone, @water, basin)
+}
+
+pub fn Hill.is_drowned(self, lip: Size) -> Bool {
+  require lip < @stone.lips.size
+
+  pools.is_drowned(@stone, @water, lip)
+}
 
 pub fn Hill.pool_around(self, basin: Size) -> Pool {
+  require basin < @water.size
   claim result.basins.has(basin) and result.is_whole(@stone, @water)
 
   Pool.around(@stone, @water, basin)
@@ -94,6 +106,7 @@ pub fn Hill.pool_around(self, basin: Size) -> Pool {
 
 // The lip of each drop that spilled in the last tick.
 pub fn Hill.just_crossed(self) -> List<Size> {
+  claim every lip in result { lip < @stone.lips.size }
   claim every lip: Size {
     result.count(crossed => crossed == lip)
       == @falls.count(fall => fall.lands_at == @ticks + fall_ticks and fall.source == :lip(lip))
@@ -119,6 +132,7 @@ pub fn Hill.release(edit self, basin: Size, dye: Dye) {
 
 // Notching a lip may join two pools, and raising one may part a lake. Neither touches the water.
 pub fn Hill.carve(edit self, lip: Size, change: Int) {
+  require lip < @stone.lips.size
   claim laws.is_carving(old @state(), @state(), lip, change)
 
   @stone.carve(lip, change)
@@ -127,6 +141,8 @@ pub fn Hill.carve(edit self, lip: Size, change: Int) {
 }
 
 pub fn Hill.tick(edit self) {
+  claim terminates
+  claim never panics except [too_many]
   claim @released == old @released and identical(@stone, old @stone)
   claim @ticks == old @ticks + 1
   claim keeps_stains(old @stains, @stains)
@@ -209,7 +225,7 @@ spec fn crossing(falls: [Fall], tick: Int, lip: Int, dye: Dye) -> Int {
 fn Hill.land_drops(edit self) {
   claim laws.is_landing(old @state(), @state())
 
-  @ticks += 1
+  @ticks = Size.of(@ticks + 1) else too_many()
   var in_the_air = List<Fall>()
   for at, fall in @falls {
     invariant every dye: Dye {
@@ -252,7 +268,9 @@ fn Hill.level_out(edit self, lake: Pool) {
   var favored: Size? = none
   if lake.lowest_outlet(@stone) is some(outlet) {
     brim = @stone.heights[outlet.lip]
-    if lake.basins.any(basin => @level(basin) > brim) { favored = outlet.member }
+    for basin in lake.basins {
+      if @level(basin) > brim { favored = outlet.member }
+    }
   }
 
   currents.level_out(@stone, edit @water, lake, favored, edit @rng)

@@ -13,7 +13,7 @@ pub data State {
   falls: List<Fall>,
   released: Drops,
   gone: Drops,
-  ticks: Int,
+  ticks: Size,
 } where water.size == stone.floors.size and stains.size == stone.lips.size
 
 pub type Event =

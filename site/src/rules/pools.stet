@@ -6,8 +6,12 @@
 import ./drops { Drops, Dye }
 import ./stone { Stone }
 
+must only panic explicitly
+
 // The height of a basin's surface. `water` has what each basin holds.
 pub fn level(stone: Stone, water: [Drops], basin: Size) -> Int {
+  proved require basin < stone.floors.size and basin < water.size
+
   // A dry basin's level is its floor, and a drop of any color raises it by one.
   claim result - stone.floors[basin] == Dye.all.sum(dye => water[basin].count(dye))
 
@@ -15,6 +19,7 @@ pub fn level(stone: Stone, water: [Drops], basin: Size) -> Int {
 }
 
 pub fn is_drowned(stone: Stone, water: [Drops], lip: Size) -> Bool {
+  proved require lip < stone.lips.size and water.size == stone.floors.size
   claim result
     == (stone.lips[lip].lower is not none and every basin in 0..stone.floors.size {
       if stone.lips[lip].touches(basin) { level(stone, water, basin) >= stone.heights[lip] }
@@ -49,6 +54,7 @@ pub fn Pool.is_lake(self) -> Bool { @basins.size > 1 }
 
 // Sets the flag of each of its basins, so that a walk over the hill meets it only once.
 pub fn Pool.mark(self, edit flags: List<Bool>) {
+  proved require every basin in @basins { basin < flags.size }
   claim flags.size == old flags.size
   claim every basin, flag in flags { flag == (old flags[basin] or @basins.has(basin)) }
 
@@ -102,6 +108,7 @@ pub fn Pool.around(stone: Stone, water: [Drops], first: Size) -> Pool {
 
   var basins: List<Size> = [first], links = List<Link>(), parent: Size = 0
   while parent < basins.size {
+    decreases Size.largest() - parent
     invariant basins.size == links.size + 1 and parent <= basins.size and basins[0] == first
     invariant are_linked(stone, basins, links) and are_distinct(basins)
     invariant every link in links { is_drowned(stone, water, link.lip) }
@@ -182,5 +189,7 @@ spec fn Pool.none_is_below(self, stone: Stone, lips: [Size], lowest: Outlet?) ->
 }
 
 fn comes_before(stone: Stone, a: Size, b: Size) -> Bool {
+  proved require a < stone.lips.size and b < stone.lips.size
+
   (stone.heights[a], a) < (stone.heights[b], b)
 }

@@ -1,6 +1,8 @@
 // The dry hill: basins, and the lips that link them. Both are known by their positions in lists.
 // Heights are counted in drops, since one drop raises the water in any basin by one.
 
+must only panic explicitly
+
 // A lip can be built this far above the higher of the floors beside it.
 pub const tallest_rim = 96
 
@@ -49,6 +51,7 @@ pub type Stone {
 
 // The higher of the floors beside a lip.
 fn footing(floors: [Int], lip: Lip) -> Int {
+  require lip.upper < floors.size and (lip.lower else lip.upper) < floors.size
   claim every basin, floor in floors {
     if lip.touches(basin) { floor <= result }
   }
@@ -79,6 +82,7 @@ pub fn Stone.add_lip(edit self, lip: Lip, rise: Int) {
 
 // How far a lip stands above the higher of the floors beside it.
 pub fn Stone.rise(self, lip: Size) -> Int {
+  require lip < @lips.size
   claim 1 <= result <= 96
 
   @heights[lip] - footing(@floors, @lips[lip])
@@ -91,5 +95,5 @@ pub fn Stone.carve(edit self, lip: Size, change: Int) {
   claim every other in 0..@lips.size { other == lip or @heights[other] == old @heights[other] }
   claim identical(self, Stone { ..old self, heights: @heights })
 
-  @heights[lip] = footing(@floors, @lips[lip]) + (@rise(lip) + change).clamp(1, tallest_rim)
+  @heights[lip] += change.clamp(1 - @rise(lip), tallest_rim - @rise(lip))
 }
