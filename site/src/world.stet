@@ -77,6 +77,10 @@ pub fn World.tick(edit self, ticks_per_drop: Int = 5) {
 pub fn World.carve(edit self, lip: Size, change: Int) {
   require lip < @terraces.lips.size
   claim @hill.is_only_carved_from(old @hill) and @springs == old @springs
+  claim @hill.stone.rise(lip) == (old @hill.stone.rise(lip) + change).clamp(1, 96)
+  claim every other, height in old @hill.stone.heights {
+    other == lip or @hill.stone.heights[other] == height
+  }
 
   @hill.carve(lip, change)
 }

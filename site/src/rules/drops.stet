@@ -15,6 +15,8 @@ pub table Dye | label: Str {
 pub data Drops { turquoise: Size = 0, gold: Size = 0, rose: Size = 0, indigo: Size = 0 }
 
 pub fn Drops.count(self, dye: Dye) -> Size {
+  claim result == [@turquoise, @gold, @rose, @indigo][Int(dye)]
+
   match dye {
     :turquoise => @turquoise
     :gold => @gold

@@ -83,7 +83,7 @@ pub fn Stone.add_lip(edit self, lip: Lip, rise: Int) {
 // How far a lip stands above the higher of the floors beside it.
 pub fn Stone.rise(self, lip: Size) -> Int {
   require lip < @lips.size
-  claim 1 <= result <= 96
+  claim 1 <= result <= 96 and footing(@floors, @lips[lip]) + result == @heights[lip]
 
   @heights[lip] - footing(@floors, @lips[lip])
 }
