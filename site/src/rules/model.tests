@@ -34,9 +34,11 @@ fn play(edit hill: Hill, steps: [Step]) {
   }
 }
 
-fn levels(hill: Hill) -> List<Int> { List.filled_by(basin_count, basin => hill.level(basin)) }
+pub fn levels(hill: Hill) -> List<Int> {
+  List.filled_by(hill.water.size, basin => hill.level(basin))
+}
 
-fn come_to_rest(edit hill: Hill) {
+pub fn come_to_rest(edit hill: Hill) {
   for _ in 0..5000 {
     before = levels(hill)
     hill.tick()
@@ -47,9 +49,10 @@ fn come_to_rest(edit hill: Hill) {
 }
 
 // The highest that each basin can stand: of all routes off the hill, the least of their top lips.
-fn full_levels(stone: Stone) -> List<Int> {
-  var full = List.filled(basin_count, 1000)
-  for _ in 0..basin_count {
+pub fn full_levels(stone: Stone) -> List<Int> {
+  var full = List.filled(stone.floors.size, Int.max_value()), before = List<Int>()
+  while full != before {
+    before = full
     for id, lip in stone.lips {
       height = stone.heights[id]
       if lip.lower is some(lower) {

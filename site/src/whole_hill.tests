@@ -1,0 +1,136 @@
+// Plays on a hill of full size, with tools, springs and growing spillways all at work together.
+import random { Rng }
+import shading { Vec2, vec2 }
+import ./hand { Hand, Tool }
+import ./picture/droplets { Droplet }
+import ./picture/looks { Looks }
+import ./rules/census { Ledger, Sounding, Survey }
+import ./rules/hill { Hill }
+import ./rules/model
+import ./world { World }
+
+// The page picks a new hill's seed from these.
+type Seed = Int where 0 <= it < 1_000_000
+
+type Session { world: World, hand: Hand, looks: Looks, rng: Rng }
+
+fn Session.new(seed: Seed) -> Session {
+  scene = World(seed)
+  Session { looks: Looks(scene), world: scene, hand: Hand(), rng: random.new(seed) }
+}
+
+// A point on a spring, on a running spillway, on any rim, or anywhere in or around the picture.
+fn Session.somewhere(edit self) -> Vec2 {
+  running = @world.hill.just_crossed()
+  match @rng.below(4) {
+    0 => @world.mouth(Size(@rng.below(8)))
+    1 if not running.is_empty() => @world.terraces.spout(running[@rng.below(running.size)])
+    2 => @world.terraces.spout(Size(@rng.below(@world.terraces.lips.size)))
+    else => vec2(F32(@rng.between(-20, 110)), F32(@rng.between(-20, 70)))
+  }
+}
+
+// A tap, a hold or a drag, which a key, a second finger or the window's edge may cut short.
+fn Session.make_gesture(edit self) {
+  @hand.choose(Tool.all[@rng.below(3)], @world)
+  start = @somewhere()
+  @hand.press(start, @world)
+  steps = @rng.below(4)
+  for _ in 0..steps {
+    point = @somewhere()
+    match @rng.below(12) {
+      0 => @hand.choose(Tool.all[@rng.below(3)], @world)
+      1 => @hand.start_panning()
+      2 => @hand.leave()
+      3..=6 => {}
+      else => @hand.move(point, edit @world)
+    }
+
+    @pass_a_quarter_second()
+  }
+
+  @hand.lift(steps == 0, edit @world)
+  @pass_a_quarter_second()
+}
+
+fn Session.pass_a_quarter_second(edit self) {
+  before = Ledger(@world.hill)
+  for _ in 0..5 { @world.tick() }
+  @hand.pass_time(0.25, edit @world)
+  after = Ledger(@world.hill)
+  expect after.in_pools + after.in_falls + after.gone == before.released + 8
+  expect Set.of(@world.springs.map(spring => spring.basin)).size == 8
+
+  // No proof covers the picture's side of a frame.
+  @looks.follow(@world, 0.25)
+  @looks.aim_at(@hand.lip)
+  expect @looks.spillways.find_where(spillway => spillway.aim > 0) == @hand.lip
+  for fall in @world.hill.falls {
+    bead = Droplet(fall, @world.terraces, F32(fall.lands_at - @world.hill.ticks)).position
+    expect 0 < bead.x < 88 and 0 < bead.y < 52
+  }
+}
+
+// Names each basin's pool by its first basin, going by nothing but levels and heights.
+fn pool_names(hill: Hill) -> List<Int> {
+  levels = model.levels(hill)
+  var names = List.filled_by(levels.size, basin => Int(basin)), before = List<Int>()
+  while names != before {
+    before = names
+    for id, lip in hill.stone.lips {
+      lower = lip.lower else continue
+      if min(levels[lip.upper], levels[lower]) < hill.stone.heights[id] { continue }
+      name = min(names[lip.upper], names[lower])
+      names[lip.upper] = name
+      names[lower] = name
+    }
+  }
+
+  names
+}
+
+fn expect_true_figures(hill: Hill) {
+  var members = Map<Int, List<Size>>()
+  for basin, name in pool_names(hill) {
+    if hill.water[basin].total() > 0 { members.get_or_insert(name, []).push(basin) }
+  }
+
+  lakes = members.values().map(basins => Int(basins.size)).filter(size => size > 1)
+  expect Survey(hill) == Survey {
+    wet_basins: hill.water.count(drops => drops.total() > 0),
+    lakes: lakes.size,
+    largest_lake: lakes.max() else 0,
+  }
+
+  for _, basins in members {
+    expect Sounding(hill, basins[basins.size - 1]).basins.sorted() == basins
+  }
+}
+
+test "after any play, a whole hill's figures are true, and a flood drains to the model's levels" (
+  seed: Seed,
+) {
+  set_time_limit(12m)
+  var session = Session(seed)
+  first = copy session.world
+  for _ in 0..80 { session.make_gesture() }
+  expect session.world.springs != first.springs
+
+  // Strokes have cut and built some lips, and the crust has added to others.
+  var played = copy session.world.hill
+  changes = List.filled_by(
+    played.stone.lips.size,
+    lip => played.stone.rise(lip) - first.hill.stone.rise(lip),
+  )
+  expect changes.has(-12) and changes.has(12) and changes.has(2)
+  expect_true_figures(played)
+
+  full = model.full_levels(played.stone)
+  for basin, level in full {
+    for _ in played.level(basin)..level + 2 { played.release(basin, :indigo) }
+  }
+
+  model.come_to_rest(edit played)
+  expect model.levels(played) == full
+  expect_true_figures(played)
+}
