@@ -55,3 +55,7 @@ test "each drop of a flood counts, though many cross at once" {
 
   expect basin.stone.heights == [26]
 }
+
+test "lips get their first layers at different times" {
+  expect Set.of(Crust(100).drops_until_layer).size == 100
+}

@@ -1,12 +1,26 @@
 import ./land { extent }
 
-fn hillside(seed: Int) -> (Terraces, Stone) {
-  var rng = random.new(seed)
-  lay_out(edit rng)
+// The page picks a new hill's seed from these.
+type Seed = Int where 0 <= it < 1_000_000
+
+test "the first hills are well laid out" { expect_good_layout(each(1, 2, 3)) }
+
+test "any new hill is well laid out" (seed: Seed) {
+  set_time_limit(12m)
+  expect_good_layout(seed)
 }
 
-test "there are a thousand basins, and each can be seen in the picture" {
-  (terraces, stone) = hillside(each(1..4))
+fn expect_good_layout(seed: Int) {
+  var rng = random.new(seed)
+  (terraces, stone) = lay_out(edit rng)
+  expect_visible_basins(terraces, stone)
+  expect_ways_down(terraces, stone)
+  expect_lips_between_their_basins(terraces, stone)
+  expect_walls_to_lead_down(terraces, stone)
+}
+
+// There are a thousand basins, and each can be seen in the picture.
+fn expect_visible_basins(terraces: Terraces, stone: Stone) {
   expect terraces.bowls.size == 1000 and stone.floors.size == 1000
   for basin, bowl in terraces.bowls {
     expect terraces.basin_at(bowl.heart()) == basin
@@ -14,8 +28,8 @@ test "there are a thousand basins, and each can be seen in the picture" {
   }
 }
 
-test "from every basin, lips lead down and off the foot of the hill" {
-  (terraces, stone) = hillside(each(1..4))
+// From every basin, lips lead down and off the foot of the hill.
+fn expect_ways_down(terraces: Terraces, stone: Stone) {
   for basin, rim in stone.rims { expect rim.any(id => stone.lips[id].upper == basin) }
   for id, lip in stone.lips {
     if lip.lower is some(lower) {
@@ -26,12 +40,21 @@ test "from every basin, lips lead down and off the foot of the hill" {
   }
 }
 
-test "below each lip, the picture has the basin that it leads to" {
-  (terraces, _) = hillside(each(1..4))
-  for id, lip in terraces.lips {
+// Below each lip, the picture has the basin that it leads to.
+fn expect_lips_between_their_basins(terraces: Terraces, stone: Stone) {
+  for id, lip in stone.lips {
     spout = terraces.spout(id)
     expect terraces.basin_at(spout - vec2(0, 0.01)) == lip.upper
     expect terraces.basin_at(vec2(spout.x, terraces.bowls[lip.upper].foot(spout.x) + 0.01))
       == lip.lower
+  }
+}
+
+// A basin that's drawn below a tall wall is lower than the one above it.
+fn expect_walls_to_lead_down(terraces: Terraces, stone: Stone) {
+  for id, lip in stone.lips {
+    if lip.lower is some(lower) and terraces.landing(id).y > terraces.spout(id).y + 0.31 {
+      expect stone.floors[lower] < stone.floors[lip.upper]
+    }
   }
 }

@@ -90,3 +90,40 @@ test "tapping a spring takes it through the colors" {
     expect scene.springs[0].dye.name == name
   }
 }
+
+test "a tap a little behind a rim still reaches it" {
+  var (held, scene) = holding(:notch)
+  held.press(scene.terraces.spout(lip) - vec2(0, 0.2), scene)
+  held.lift(true, edit scene)
+  expect changes(World(1), scene) == [(lip, -12)]
+}
+
+test "the first stroke waits a tenth of a second for a second finger" {
+  var (held, scene) = holding(:notch)
+  held.press(scene.terraces.spout(lip), scene)
+  held.pass_time(0.1, edit scene)
+  expect changes(World(1), scene).is_empty()
+}
+
+test "a drag cuts the rim that it starts on, and follows its path around a corner" {
+  var (held, scene) = holding(:notch)
+  start = scene.terraces.spout(lip)
+  corner = start + vec2(0, 8)
+  held.press(start, scene)
+  held.move(corner, edit scene)
+  held.move(corner + vec2(8, 0), edit scene)
+  cuts = changes(World(1), scene)
+  expect cuts.has((lip, -12)) and cuts.any(((id, _)) => scene.terraces.spans[id].left > start.x + 2)
+  for (id, _) in cuts {
+    spout = scene.terraces.spout(Size(id))
+    expect (spout.x - corner.x).abs() < 1.5 or (spout.y - corner.y).abs() < 1.5
+  }
+}
+
+test "a spring that's dropped in the sea goes to the nearest basin" {
+  var scene = World(1)
+  sea = vec2(F32(each(-10, 44, 95)), 60)
+  scene.move_spring(0, sea)
+  distance = (scene.terraces.bowls[scene.springs[0].basin].center - sea).length()
+  expect scene.terraces.bowls.all(bowl => (bowl.center - sea).length() >= distance)
+}

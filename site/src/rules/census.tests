@@ -29,3 +29,10 @@ test "a sounding covers the whole lake" {
     == Sounding { basins: [0, 1], water: Drops { gold: 7, rose: 3 }, outlet: 1, room: 8 }
   expect Sounding(sample(), 2).room == 0
 }
+
+test "a pool that stands above its outlet has no room, and not less than none" {
+  var flooded = sample()
+  for _ in 0..30 { flooded.release(2, :gold) }
+  for _ in 0..hill.fall_ticks { flooded.tick() }
+  expect flooded.level(2) == 28 and Sounding(flooded, 2).room == 0
+}

@@ -90,3 +90,26 @@ test "a dam backs the water up into the basin above" {
   hill.pour_in(72)
   expect hill.depths() == [10, 30, 30] and hill.gone.total() == 2
 }
+
+test "a sixth of what stands above the outlet spills at each tick, rounded up" {
+  var hill = fork()
+  for _ in 0..65 { hill.release(0, :gold) }
+  for _ in 0..fall_ticks { hill.tick() }
+  expect hill.depths() == [55, 0, 0] and hill.just_crossed().size == 10
+  hill.tick()
+  expect hill.depths() == [46, 0, 0] and hill.just_crossed().size == 9
+}
+
+test "a still lake mingles its colors, and pools that a rim parts don't" {
+  var hill = fork()
+  is_parted = each(true, false)
+  if is_parted { hill.carve(between, 6) }
+  for _ in 0..9 {
+    hill.release(1, :gold)
+    hill.release(2, :rose)
+  }
+
+  hill.rest()
+  expect hill.depths() == [0, 9, 9]
+  expect (hill.water[1].rose == 0) == is_parted
+}
