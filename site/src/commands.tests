@@ -24,3 +24,23 @@ test "the help opens and closes, and its switch is remembered" {
   tab.press("?")
   expect not tab.is_checked(crust)
 }
+
+test "each key presses its own button" {
+  tab = open_tab("/")
+  tab.click("Raise")
+  for (key, label) in [("3", "Look"), ("1", "Notch"), ("p", "Pause"), ("f", "Fast forward")] {
+    expect tab.attribute(label, "aria-pressed") == "false"
+    tab.press(key)
+    expect tab.attribute(label, "aria-pressed") == "true"
+  }
+}
+
+test "spillways that were told not to grow stay that way on a new hill" {
+  tab = open_tab("/")
+  crust = "Running water slowly builds up its spillways"
+  for label in ["Help", crust, "Back to the hill", "New hill", "Start anew", "Help"] {
+    tab.click(label)
+  }
+
+  expect not tab.is_checked(crust)
+}

@@ -1,9 +1,9 @@
 // These work the page's controls, and read back its figures.
-import shading { vec2 }
+import shading { Vec2, vec2 }
 import test_tabs { BrowserTab, css, wait }
 import ./rules/census { Ledger, Survey }
 import ./rules/drops { Dye }
-import ./sights { open_paused }
+import ./sights { Sight, open_paused }
 
 with test_tabs
 
@@ -82,6 +82,33 @@ test "a pinch zooms and carves nothing, and a finger's tap then makes one notch"
   tab.finger_down(css("canvas"), 500.0, 248.0, finger: 2)
   tab.finger_move(css("canvas"), 400.0, 248.0, finger: 2)
   expect not tab.is_disabled("Zoom out")
+}
+
+test "a touch that the browser takes away carves nothing" {
+  set_time_limit(12m)
+  (first, sight) = (World(1), open_paused())
+  lip = first.terraces.lip_near(vec2(70, 31), 0.9) else panic("there's a rim here")
+  room = Sounding(first.hill, first.terraces.lips[lip].upper).room
+  sight.tab.finger_down(css("canvas"), 560.0, 248.0)
+  sight.tab.cancel_touch()
+  wait(1s)
+  sight.point_at(vec2(70, 31))
+  expect sight.tab.is_visible("{room} drops short of its lowest lip, which is ringed.")
+}
+
+// A test's wheel always turns over the middle of its target, wherever the pointer is.
+test "the wheel keeps the same basin under it" {
+  set_time_limit(12m)
+  sight = open_paused()
+  (middle, aside) = (card_at(sight, sight.middle), card_at(sight, vec2(66, 20)))
+  expect middle.size == 1 and middle != aside
+  sight.tab.scroll_by(css("canvas"), 0.0, -200.0)
+  expect card_at(sight, sight.middle) == middle and card_at(sight, vec2(66, 20)) != aside
+}
+
+fn card_at(sight: Sight, point: Vec2) -> List<Text> {
+  sight.point_at(point)
+  sight.tab.texts(css(".pool"))
 }
 
 test "the wheel zooms in, and a button shows the whole hill again" {
