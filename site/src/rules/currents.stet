@@ -32,7 +32,7 @@ pub spec fn is_held_back(stone: Stone, before: [Drops], after: [Drops]) -> Bool 
 // Moves a lake toward one level. If its drops don't divide evenly, the first odd one goes to the
 // basin that's at `favored` in its list.
 pub fn level_out(stone: Stone, edit water: List<Drops>, lake: Pool, favored: Size?, edit rng: Rng) {
-  proved require lake.lies_in(stone) and water.size == stone.floors.size
+  proved require lake.is_whole(stone, water)
   claim is_rearranged(old water, water, lake.basins)
   claim is_held_back(stone, old water, water)
 
@@ -41,6 +41,10 @@ pub fn level_out(stone: Stone, edit water: List<Drops>, lake: Pool, favored: Siz
     spare_drops(lake.basins.map(basin => level(stone, water, basin)), favored) else too_many()
   for i, link in reverse lake.links {
     invariant is_held_back(stone, old water, water)
+    invariant reach_their_links(stone, water, lake, 0)
+    invariant every member in 0..=i {
+      water[lake.basins[member]].total() >= (old water)[lake.basins[member]].total()
+    }
 
     (child, parent) = (lake.basins[i + 1], lake.basins[link.parent])
     spare[link.parent] = spare[link.parent].checked_add(spare[i + 1]) else too_many()
@@ -49,10 +53,18 @@ pub fn level_out(stone: Stone, edit water: List<Drops>, lake: Pool, favored: Siz
 
   for i, link in lake.links {
     invariant is_held_back(stone, old water, water)
+    invariant reach_their_links(stone, water, lake, i)
 
     (child, parent) = (lake.basins[i + 1], lake.basins[link.parent])
     lacking = spare[i + 1].checked_mul(-1) else too_many()
     pour(stone, edit water, link.lip, parent, child, lacking, edit rng)
+  }
+}
+
+// Whether the basin of each link from `first` on still stands as high as that link's lip.
+spec fn reach_their_links(stone: Stone, water: [Drops], lake: Pool, first: Size) -> Bool {
+  every i in first..lake.links.size {
+    level(stone, water, lake.basins[i + 1]) >= stone.heights[lake.links[i].lip]
   }
 }
 
@@ -88,7 +100,11 @@ fn pour(
 ) {
   proved require lip < stone.lips.size and water.size == stone.floors.size
   proved require stone.lips[lip].touches(from) and stone.lips[lip].across(from) == to
+  proved require level(stone, water, to) >= stone.heights[lip]
   claim is_rearranged(old water, water, [from, to])
+
+  // Even in a lake that's parting, no drop crosses a bare lip. That would be a second outlet.
+  claim water == old water or pools.is_drowned(stone, old water, lip)
 
   // Water that's behind a lip stays there, which is what parts a lake as it drains.
   claim level(stone, water, from) >= min(level(stone, old water, from), stone.heights[lip])
@@ -110,6 +126,11 @@ pub fn stir(stone: Stone, edit water: List<Drops>, lake: Pool, edit rng: Rng) {
   proved require lake.lies_in(stone) and water.size == stone.floors.size
   claim is_rearranged(old water, water, lake.basins)
   claim every basin, drops in water { drops.total() == old water[basin].total() }
+
+  // A basin that has parted from all of its neighbors keeps its colors.
+  claim every basin, rim in stone.rims {
+    water[basin] == old water[basin] or any lip in rim { pools.is_drowned(stone, old water, lip) }
+  }
 
   for i, link in lake.links {
     if not pools.is_drowned(stone, water, link.lip) { continue }

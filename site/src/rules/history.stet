@@ -2,7 +2,7 @@
 import ./laws { Event, State }
 
 pub spec type History { states: List<State>, pub readonly events: List<Event> }
-  claim @states.size == @events.size + 1
+  claim @states.size == @events.size + 1 and laws.is_dry(@states[0])
   // Each state came from the one before it, by an event that kept its law.
   claim every i, event in @events { led_to(@states[i], event, @states[i + 1]) }
 
@@ -12,7 +12,11 @@ spec fn led_to(before: State, event: Event, after: State) -> Bool {
   laws.is_lawful(before, event, after)
 }
 
-pub spec fn History.starting_at(first: State) -> History { History { states: [first], events: [] } }
+pub spec fn History.starting_at(first: State) -> History {
+  require laws.is_dry(first)
+
+  History { states: [first], events: [] }
+}
 
 pub spec fn History.now(self) -> State { @states[@events.size] }
 

@@ -16,6 +16,13 @@ pub data State {
   ticks: Size,
 } where water.size == stone.floors.size and stains.size == stone.lips.size
 
+// A hill begins like this.
+pub spec fn is_dry(state: State) -> Bool {
+  state.falls.is_empty()
+    and every drops in state.water { drops.total() == 0 }
+    and every stain in state.stains { stain.total() == 0 }
+}
+
 pub type Event =
   | release(basin: Size, dye: Dye)
   | carving(lip: Size, change: Int)
