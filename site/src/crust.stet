@@ -37,10 +37,7 @@ pub fn Crust.grow(edit self, edit hill: Hill) {
   claim hill.is_only_carved_from(old hill)
   claim is_weathered(old hill.stone, hill.stone, (old hill).just_crossed())
 
-  crossed = hill.just_crossed()
-  for lip in crossed {
-    invariant is_weathered(old hill.stone, hill.stone, crossed)
-
+  for lip in hill.just_crossed() {
     @drops_until_layer[lip] -= 1
     if @drops_until_layer[lip] == 0 {
       @drops_until_layer[lip] = drops_per_layer

@@ -26,11 +26,7 @@ fn pooled(hill: Hill, dye: Dye) -> Size {
   claim result == amount(hill.water, dye)
 
   var total: Size = 0
-  for basin, drops in hill.water {
-    invariant total + amount(hill.water[basin..], dye) == amount(hill.water, dye)
-
-    total += drops.count(dye)
-  }
+  for drops in hill.water { total += drops.count(dye) }
 
   total
 }

@@ -41,6 +41,8 @@ pub fn level_out(stone: Stone, edit water: List<Drops>, lake: Pool, favored: Siz
     spare_drops(lake.basins.map(basin => level(stone, water, basin)), favored) else too_many()
   for i, link in reverse lake.links {
     invariant is_held_back(stone, old water, water)
+
+    // A basin only gains until its own turn, so each link is still drowned when it's poured over.
     invariant reach_their_links(stone, water, lake, 0)
     invariant every member in 0..=i {
       water[lake.basins[member]].total() >= (old water)[lake.basins[member]].total()
@@ -52,7 +54,6 @@ pub fn level_out(stone: Stone, edit water: List<Drops>, lake: Pool, favored: Siz
   }
 
   for i, link in lake.links {
-    invariant is_held_back(stone, old water, water)
     invariant reach_their_links(stone, water, lake, i)
 
     (child, parent) = (lake.basins[i + 1], lake.basins[link.parent])
@@ -77,9 +78,7 @@ fn spare_drops(levels: [Int], favored: Size?) -> List<Int>? {
 
   total = try counts.checked_sum(levels)
   (share, odd_drops) = (total.floor_div(levels.size), total.floor_mod(levels.size))
-  prove -(1 << 60) <= share <= 1 << 60
   queue = List.filled_by(levels.size, i => i).sorted_by(i => (favored != i, -levels[i]))
-  prove every i in queue { 0 <= i < levels.size }
   var spare = List.filled(levels.size, 0)
   for place, i in queue {
     spare[i] = levels[i] - (if place < odd_drops { share + 1 } else { share })
@@ -112,9 +111,6 @@ fn pour(
   claim is_held_back(stone, old water, water)
 
   for _ in 0..most {
-    invariant is_rearranged(old water, water, [from, to])
-    invariant level(stone, water, from) >= min(level(stone, old water, from), stone.heights[lip])
-
     if level(stone, water, from) <= max(stone.heights[lip], level(stone, water, to)) { return }
     dye = water[from].draw(edit rng)
     water[to].add(dye)

@@ -298,7 +298,6 @@ fn Hill.overflow(edit self, pool: Pool, outlet: Outlet) {
   for spilled in 0..head.ceil_div(outflow_divisor) {
     invariant @falls.size == old @falls.size + spilled
     invariant @water[basin].total() == old @water[basin].total() - spilled
-    invariant @falls[..old @falls.size] == old @falls
     invariant laws.gains(@water, old @water, basin, @falls[old @falls.size..])
     invariant laws.gains(old @stains, @stains, lip, @falls[old @falls.size..])
     invariant every fall in @falls[old @falls.size..] {

@@ -111,13 +111,12 @@ pub fn Pool.around(stone: Stone, water: [Drops], first: Size) -> Pool {
     decreases Size.largest() - parent
     invariant basins.size == links.size + 1 and parent <= basins.size and basins[0] == first
     invariant are_linked(stone, basins, links) and are_distinct(basins)
-    invariant every link in links { is_drowned(stone, water, link.lip) }
+
+    // No drowned lip leads from a basin that has been searched to one that hasn't been found.
     invariant every done in 0..parent { encloses(stone, water, basins, stone.rims[basins[done]]) }
 
     basin = basins[parent]
     for at, lip in stone.rims[basin] {
-      invariant basins.size == links.size + 1 and basins[0] == first
-      invariant parent < basins.size and basins[parent] == basin
       invariant are_linked(stone, basins, links) and are_distinct(basins)
       invariant every link in links { is_drowned(stone, water, link.lip) }
       invariant every done in 0..parent { encloses(stone, water, basins, stone.rims[basins[done]]) }
@@ -163,9 +162,7 @@ pub fn Pool.lowest_outlet(self, stone: Stone) -> Outlet? {
     invariant if lowest is some(best) { @has_outlet(stone, best) }
     invariant every done in 0..member { @none_is_below(stone, stone.rims[@basins[done]], lowest) }
 
-    for at, lip in stone.rims[basin] {
-      invariant @none_is_below(stone, stone.rims[basin][..at], lowest)
-
+    for lip in stone.rims[basin] {
       if stone.lips[lip].across(basin) is some(other) and @basins.has(other) { continue }
       if lowest is some(best) and not comes_before(stone, lip, best.lip) { continue }
       lowest = Outlet { lip, member }
