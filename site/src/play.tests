@@ -96,6 +96,16 @@ test "a touch that the browser takes away carves nothing" {
   expect sight.tab.is_visible("{room} drops short of its lowest lip, which is ringed.")
 }
 
+test "only the mouse's main button carves" {
+  set_time_limit(12m)
+  sight = open_paused()
+  uncarved = card_at(sight, sight.middle)
+  sight.tab.right_click(css("canvas"))
+  expect card_at(sight, sight.middle) == uncarved
+  sight.tap(sight.middle)
+  expect card_at(sight, sight.middle) != uncarved
+}
+
 // A test's wheel always turns over the middle of its target, wherever the pointer is.
 test "the wheel keeps the same basin under it" {
   set_time_limit(12m)
