@@ -1,7 +1,6 @@
 // The page: a canvas that's drawn on each frame, and the controls that lie over it.
 import browser
 import gpu
-import extra/gestures
 import extra/zoomable/buttons
 import widgets/dialog
 import widgets/tooltips
@@ -64,7 +63,7 @@ view Page() {
       on.pointercancel={play.cancel(event)}
       on.pointerleave={play.leave(event)}
       on.contextmenu={event.prevent_default()}
-      on.wheel.prevent={play.move_view(gestures.wheel(event, always_zooms: true))}
+      on.wheel.prevent={play.turn_wheel(event)}
     ></canvas>
     <Totals/>
     if play.sounding is some(pool) { <PoolCard pool={pool}/> }

@@ -1,5 +1,6 @@
 // What the pointer does to the world. Positions are in the picture's units.
 import shading { Vec2 }
+import ./rules/census { Sounding }
 import ./world { World }
 
 // A stroke is more than any two lips of a new rim differ by, so one is enough to turn a stream.
@@ -37,6 +38,15 @@ pub fn Hand.new() -> Hand { Hand {} }
 pub fn Hand.fits(self, world: World) -> Bool {
   if @lip is some(lip) and lip >= world.terraces.lips.size { return false }
   not (@grip is :carrying(spring) and spring >= world.springs.size)
+}
+
+// The pool under the pointer. It's hidden while the view moves, when it would only flicker.
+pub fn Hand.sound(self, world: World) -> Sounding? {
+  if @grip == :panning { return none }
+
+  // A rim belongs to the pool behind it, even if the pointer is a little below it.
+  if @lip is some(lip) { return Sounding(world.hill, world.terraces.lips[lip].upper) }
+  Sounding(world.hill, try world.terraces.basin_at(try @position))
 }
 
 // What one event may do to the world. No hand ever moves a drop.

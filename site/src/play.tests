@@ -1,7 +1,7 @@
 // These work the page's controls, and read back its figures.
 import shading { Vec2, vec2 }
 import test_tabs { BrowserTab, css, wait }
-import ./rules/census { Ledger, Survey }
+import ./rules/census { Ledger, Sounding, Survey }
 import ./rules/drops { Dye }
 import ./sights { Sight, open_paused }
 

@@ -1,0 +1,57 @@
+// Turns the window's pointer events into moves of the hand and of the view.
+import extra/gestures { Motion }
+import ./camera { Camera }
+import ./hand { Hand }
+import ./world { World }
+
+pub type Controls { pub readonly camera: Camera, pub hand: Hand, pointers: gestures.Pointers }
+
+pub fn Controls.new() -> Controls {
+  Controls { camera: Camera(), hand: Hand(), pointers: gestures.Pointers() }
+}
+
+pub fn Controls.resize(edit self, width: F64, height: F64) { @camera.resize(width, height) }
+
+pub fn Controls.move_view(edit self, motion: Motion) { @camera.follow(motion) }
+
+pub fn Controls.turn_wheel(edit self, event: PointerEvent) {
+  @move_view(gestures.wheel(event, always_zooms: true))
+}
+
+pub fn Controls.pass_time(edit self, seconds: F64, edit world: World) {
+  @hand.pass_time(seconds, edit world)
+}
+
+// A second finger, or any button but the main one, moves the view whatever the tool is.
+pub fn Controls.press(edit self, event: PointerEvent, world: World) {
+  @pointers.press(event)
+  if event.button == 0 and @pointers.count() == 1 {
+    @hand.press(@camera.point_under(event.x, event.y), world)
+  } else {
+    @hand.start_panning()
+  }
+}
+
+pub fn Controls.move(edit self, event: PointerEvent, edit world: World) {
+  if @pointers.count() > 0 {
+    motion = @pointers.move(event) else return
+    if @hand.grip == :panning { @move_view(motion) }
+  }
+
+  @hand.move(@camera.point_under(event.x, event.y), edit world)
+}
+
+pub fn Controls.lift(edit self, event: PointerEvent, edit world: World) {
+  was_tap = @pointers.lift(event)
+  if @pointers.count() == 0 { @hand.lift(was_tap, edit world) }
+}
+
+pub fn Controls.cancel(edit self, event: PointerEvent) {
+  @pointers.cancel(event)
+  @hand.leave()
+}
+
+// A finger leaves whenever it lifts, and what it last touched should stay picked out.
+pub fn Controls.leave(edit self, event: PointerEvent) {
+  if not event.touch { @hand.leave() }
+}
