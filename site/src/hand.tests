@@ -127,3 +127,12 @@ test "a spring that's dropped in the sea goes to the nearest basin" {
   distance = (scene.terraces.bowls[scene.springs[0].basin].center - sea).length()
   expect scene.terraces.bowls.all(bowl => (bowl.center - sea).length() >= distance)
 }
+
+test "a full pool below a dry basin isn't called dry" {
+  var (held, scene) = holding(:notch)
+  for basin, bowl in copy scene.terraces.bowls {
+    if scene.hill.water[basin].total() == 0 { continue }
+    held.move(bowl.heart(), edit scene)
+    expect held.sound(scene) is some(pool) and pool.water.total() > 0
+  }
+}
