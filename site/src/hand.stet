@@ -42,6 +42,15 @@ pub fn Hand.fits(self, world: World) -> Bool {
 
 // The pool under the pointer. It's hidden while the view moves, when it would only flicker.
 pub fn Hand.sound(self, world: World) -> Sounding? {
+  // Whatever the tool, it's the pool of the basin that's seen there.
+  claim if @grip != :panning
+      and @position is some(point)
+      and world.terraces.basin_at(point) is some(basin) {
+    result is some(pool) and pool.basins.has(basin)
+  } else {
+    result is none
+  }
+
   if @grip == :panning { return none }
 
   // A rim belongs to the pool behind it, even if the pointer is a little below it.
