@@ -52,9 +52,6 @@ pub fn Hand.sound(self, world: World) -> Sounding? {
   }
 
   if @grip == :panning { return none }
-
-  // A rim belongs to the pool behind it, even if the pointer is a little below it.
-  if @lip is some(lip) { return Sounding(world.hill, world.terraces.lips[lip].upper) }
   Sounding(world.hill, try world.terraces.basin_at(try @position))
 }
 

@@ -58,17 +58,17 @@ test "the card describes the lake under the pointer, and goes when it's over the
 test "a pinch zooms and carves nothing, and a finger's tap then makes one notch" {
   set_time_limit(12m)
   (first, tab) = (World(1), open_paused().tab)
-  lip = first.terraces.lip_near(vec2(70, 31), 0.9) else panic("there's a rim here")
+  lip = first.terraces.lip_near(vec2(70, 30.5), 0.9) else panic("there's a rim here")
   room = Sounding(first.hill, first.terraces.lips[lip].upper).room
-  tab.finger_down(css("canvas"), 560.0, 248.0)
-  tab.finger_down(css("canvas"), 500.0, 248.0, finger: 2)
+  tab.finger_down(css("canvas"), 560.0, 244.0)
+  tab.finger_down(css("canvas"), 500.0, 244.0, finger: 2)
   wait(1s)
   tab.finger_up(finger: 2)
   tab.finger_up()
   expect tab.is_visible("A dry basin")
   expect tab.is_visible("{room} drops short of its lowest lip, which is ringed.")
 
-  tab.finger_down(css("canvas"), 560.0, 248.0)
+  tab.finger_down(css("canvas"), 560.0, 244.0)
   tab.finger_up()
   var notched = World(1)
   notched.carve(lip, -12)
@@ -78,21 +78,21 @@ test "a pinch zooms and carves nothing, and a finger's tap then makes one notch"
 
   tab.resize(900, 500)
   expect tab.is_disabled("Zoom out")
-  tab.finger_down(css("canvas"), 560.0, 248.0)
-  tab.finger_down(css("canvas"), 500.0, 248.0, finger: 2)
-  tab.finger_move(css("canvas"), 400.0, 248.0, finger: 2)
+  tab.finger_down(css("canvas"), 560.0, 244.0)
+  tab.finger_down(css("canvas"), 500.0, 244.0, finger: 2)
+  tab.finger_move(css("canvas"), 400.0, 244.0, finger: 2)
   expect not tab.is_disabled("Zoom out")
 }
 
 test "a touch that the browser takes away carves nothing" {
   set_time_limit(12m)
   (first, sight) = (World(1), open_paused())
-  lip = first.terraces.lip_near(vec2(70, 31), 0.9) else panic("there's a rim here")
+  lip = first.terraces.lip_near(vec2(70, 30.5), 0.9) else panic("there's a rim here")
   room = Sounding(first.hill, first.terraces.lips[lip].upper).room
-  sight.tab.finger_down(css("canvas"), 560.0, 248.0)
+  sight.tab.finger_down(css("canvas"), 560.0, 244.0)
   sight.tab.cancel_touch()
   wait(1s)
-  sight.point_at(vec2(70, 31))
+  sight.point_at(vec2(70, 30.5))
   expect sight.tab.is_visible("{room} drops short of its lowest lip, which is ringed.")
 }
 
