@@ -17,3 +17,29 @@ test "the wheel zooms on the pointer, wherever that is" (x: Across, y: Down) {
   expect controls.camera.zoom.scale > 1.1
   expect (controls.camera.point_under(F64(x), F64(y)) - before).length() < 0.001
 }
+
+fn carved_lips(before: World, after: World) -> List<Size> {
+  List
+    .filled_by(before.terraces.lips.size, lip => Size(lip))
+    .filter(lip => after.hill.stone.heights[lip] != before.hill.stone.heights[lip])
+}
+
+test "zooming out in the middle of a drag cuts no channel across the hill" {
+  var controls = in_a_window(), scene = World(1)
+  controls.move_view(Motion { x: 700.0, y: 310.0, scale: 8.0 })
+  controls.press(mouse_at(300, 260), scene)
+  controls.move(mouse_at(300, 280), edit scene)
+  before = copy scene
+  controls.move_view(Motion { x: 440.0, y: 260.0, scale: 0.0 })
+  controls.move(mouse_at(300, 281), edit scene)
+  expect carved_lips(before, scene).size <= 1
+}
+
+test "a tool that's dragged out to sea stops carving the last rim" {
+  var controls = in_a_window(), scene = World(1)
+  controls.press(mouse_at(700, 310), scene)
+  controls.move(mouse_at(700, 500), edit scene)
+  before = copy scene
+  controls.pass_time(1.0, edit scene)
+  expect carved_lips(before, scene).is_empty()
+}
