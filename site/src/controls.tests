@@ -1,4 +1,8 @@
 // These send a mouse's events to a window that shows ten pixels to a unit.
+import random
+import shading { Vec2, vec2 }
+import ./hand { Tool }
+
 type Across = Int where 0 <= it < 880
 type Down = Int where 0 <= it < 520
 
@@ -42,4 +46,46 @@ test "a tool that's dragged out to sea stops carving the last rim" {
   before = copy scene
   controls.pass_time(1.0, edit scene)
   expect carved_lips(before, scene).is_empty()
+}
+
+// Whether a path comes within a unit of the box around a lip and its wall.
+fn passes_by(scene: World, lip: Size, from: Vec2, to: Vec2) -> Bool {
+  (span, bowl) = (scene.terraces.spans[lip], scene.terraces.bowls[scene.terraces.lips[lip].upper])
+  List
+    .filled_by(101, step => from.mix(to, F32(step) / 100))
+    .any(
+      point => span.left - 1 < point.x < span.right + 1
+        and -1 < point.y - bowl.center.y < bowl.radius.y * 1.25 + bowl.wall + 1
+    )
+}
+
+test "however the view moves, the hand stays under the pointer, and carves only there" (seed: Int) {
+  set_time_limit(4m)
+  var controls = in_a_window(), scene = World(1), rng = random.new(seed)
+  var mouse = mouse_at(440, 260), is_down = false
+  controls.move(mouse, edit scene)
+  for _ in 0..100 {
+    (before, last) = (copy scene, copy mouse)
+    (x, y) = (rng.below(880), rng.below(520))
+    match rng.below(8) {
+      0 => controls.hand.choose(Tool.all[rng.below(3)], scene)
+      1 => controls.move_view(Motion { x: F64(x), y: F64(y), scale: rng.float() * 3.0 })
+      2 => controls.resize(F64(880 + x), F64(520 + y))
+      3 => controls.pass_time(0.5, edit scene)
+      4 | 5 => {
+        if is_down { controls.lift(mouse, edit scene) } else { controls.press(mouse, scene) }
+        is_down = not is_down
+      }
+      // A shorter move might be taken for part of a tap.
+      else => if (F64(x) - mouse.x).abs() > 20.0 {
+        mouse = mouse_at(x, y)
+        controls.move(mouse, edit scene)
+      }
+    }
+
+    from = controls.camera.point_under(last.x, last.y)
+    to = controls.camera.point_under(mouse.x, mouse.y)
+    expect carved_lips(before, scene).all(lip => passes_by(scene, lip, from, to))
+    expect controls.hand.position == to
+  }
 }
