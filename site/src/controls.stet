@@ -4,18 +4,35 @@ import ./camera { Camera }
 import ./hand { Hand }
 import ./world { World }
 
-pub type Controls { pub readonly camera: Camera, pub hand: Hand, pointers: gestures.Pointers }
+// `spot` is where the hand is in the window.
+pub type Controls {
+  pub readonly camera: Camera,
+  pub hand: Hand,
+  pointers: gestures.Pointers,
+  spot: (F64, F64)? = none,
+}
 
 pub fn Controls.new() -> Controls {
   Controls { camera: Camera(), hand: Hand(), pointers: gestures.Pointers() }
 }
 
-pub fn Controls.resize(edit self, width: F64, height: F64) { @camera.resize(width, height) }
+pub fn Controls.resize(edit self, width: F64, height: F64, world: World) {
+  @camera.resize(width, height)
+  @keep_hand_in_place(world)
+}
 
-pub fn Controls.move_view(edit self, motion: Motion) { @camera.follow(motion) }
+pub fn Controls.move_view(edit self, motion: Motion, world: World) {
+  @camera.follow(motion)
+  @keep_hand_in_place(world)
+}
 
-pub fn Controls.turn_wheel(edit self, event: PointerEvent) {
-  @move_view(gestures.wheel(event, always_zooms: true))
+// The hill slides under the pointer when the view moves, and that's no drag.
+fn Controls.keep_hand_in_place(edit self, world: World) {
+  if @spot is some((x, y)) { @hand.place(@camera.point_under(x, y), world) }
+}
+
+pub fn Controls.turn_wheel(edit self, event: PointerEvent, world: World) {
+  @move_view(gestures.wheel(event, always_zooms: true), world)
 }
 
 pub fn Controls.pass_time(edit self, seconds: F64, edit world: World) {
@@ -26,6 +43,7 @@ pub fn Controls.pass_time(edit self, seconds: F64, edit world: World) {
 pub fn Controls.press(edit self, event: PointerEvent, world: World) {
   @pointers.press(event)
   if event.button == 0 and @pointers.count() == 1 {
+    @spot = (event.x, event.y)
     @hand.press(@camera.point_under(event.x, event.y), world)
   } else {
     @hand.start_panning()
@@ -35,9 +53,10 @@ pub fn Controls.press(edit self, event: PointerEvent, world: World) {
 pub fn Controls.move(edit self, event: PointerEvent, edit world: World) {
   if @pointers.count() > 0 {
     motion = @pointers.move(event) else return
-    if @hand.grip == :panning { @move_view(motion) }
+    if @hand.grip == :panning { @move_view(motion, world) }
   }
 
+  @spot = (event.x, event.y)
   @hand.move(@camera.point_under(event.x, event.y), edit world)
 }
 
@@ -48,10 +67,12 @@ pub fn Controls.lift(edit self, event: PointerEvent, edit world: World) {
 
 pub fn Controls.cancel(edit self, event: PointerEvent) {
   @pointers.cancel(event)
+  @spot = none
   @hand.leave()
 }
 
 // A finger leaves whenever it lifts, and what it last touched should stay picked out.
 pub fn Controls.leave(edit self, event: PointerEvent) {
+  @spot = none
   if not event.touch { @hand.leave() }
 }

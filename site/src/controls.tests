@@ -6,18 +6,19 @@ import ./hand { Tool }
 type Across = Int where 0 <= it < 880
 type Down = Int where 0 <= it < 520
 
-fn in_a_window() -> Controls {
+fn in_a_window(scene: World) -> Controls {
   var controls = Controls()
-  controls.resize(880.0, 520.0)
+  controls.resize(880.0, 520.0, scene)
   controls
 }
 
 fn mouse_at(x: Int, y: Int) -> PointerEvent { PointerEvent { x: F64(x), y: F64(y) } }
 
 test "the wheel zooms on the pointer, wherever that is" (x: Across, y: Down) {
-  var controls = in_a_window()
+  scene = World(1)
+  var controls = in_a_window(scene)
   before = controls.camera.point_under(F64(x), F64(y))
-  controls.turn_wheel(PointerEvent { ..mouse_at(x, y), dy: -200.0 })
+  controls.turn_wheel(PointerEvent { ..mouse_at(x, y), dy: -200.0 }, scene)
   expect controls.camera.zoom.scale > 1.1
   expect (controls.camera.point_under(F64(x), F64(y)) - before).length() < 0.001
 }
@@ -29,18 +30,18 @@ fn carved_lips(before: World, after: World) -> List<Size> {
 }
 
 test "zooming out in the middle of a drag cuts no channel across the hill" {
-  var controls = in_a_window(), scene = World(1)
-  controls.move_view(Motion { x: 700.0, y: 310.0, scale: 8.0 })
+  var scene = World(1), controls = in_a_window(scene)
+  controls.move_view(Motion { x: 700.0, y: 310.0, scale: 8.0 }, scene)
   controls.press(mouse_at(300, 260), scene)
   controls.move(mouse_at(300, 280), edit scene)
   before = copy scene
-  controls.move_view(Motion { x: 440.0, y: 260.0, scale: 0.0 })
+  controls.move_view(Motion { x: 440.0, y: 260.0, scale: 0.0 }, scene)
   controls.move(mouse_at(300, 281), edit scene)
   expect carved_lips(before, scene).size <= 1
 }
 
 test "a tool that's dragged out to sea stops carving the last rim" {
-  var controls = in_a_window(), scene = World(1)
+  var scene = World(1), controls = in_a_window(scene)
   controls.press(mouse_at(700, 310), scene)
   controls.move(mouse_at(700, 500), edit scene)
   before = copy scene
@@ -61,7 +62,7 @@ fn passes_by(scene: World, lip: Size, from: Vec2, to: Vec2) -> Bool {
 
 test "however the view moves, the hand stays under the pointer, and carves only there" (seed: Int) {
   set_time_limit(4m)
-  var controls = in_a_window(), scene = World(1), rng = random.new(seed)
+  var scene = World(1), controls = in_a_window(scene), rng = random.new(seed)
   var mouse = mouse_at(440, 260), is_down = false
   controls.move(mouse, edit scene)
   for _ in 0..100 {
@@ -69,8 +70,8 @@ test "however the view moves, the hand stays under the pointer, and carves only 
     (x, y) = (rng.below(880), rng.below(520))
     match rng.below(8) {
       0 => controls.hand.choose(Tool.all[rng.below(3)], scene)
-      1 => controls.move_view(Motion { x: F64(x), y: F64(y), scale: rng.float() * 3.0 })
-      2 => controls.resize(F64(880 + x), F64(520 + y))
+      1 => controls.move_view(Motion { x: F64(x), y: F64(y), scale: rng.float() * 3.0 }, scene)
+      2 => controls.resize(F64(880 + x), F64(520 + y), scene)
       3 => controls.pass_time(0.5, edit scene)
       4 | 5 => {
         if is_down { controls.lift(mouse, edit scene) } else { controls.press(mouse, scene) }

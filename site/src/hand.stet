@@ -98,13 +98,27 @@ pub fn Hand.move(edit self, point: Vec2, edit world: World) {
   claim (old self).may_change(old world, world)
 
   match @grip {
-    :empty => @hover(point, world)
     :poised | :carving => @drag(point, edit world)
     :carrying(spring) => world.move_spring(spring, point)
-    :panning => {}
+    :empty | :panning => {}
   }
 
+  @place(point, world)
+}
+
+// Puts the hand at a point, and touches nothing on the way. It lets go of a rim that's out of
+// reach.
+pub fn Hand.place(edit self, point: Vec2, world: World) {
+  require @fits(world)
+  claim never panics
+  claim @fits(world)
+
   @position = point
+  if @grip == :empty {
+    @hover(point, world)
+  } else if @lip is some(lip) and world.terraces.distance_to(lip, point) >= press_reach {
+    @lip = none
+  }
 }
 
 pub fn Hand.pass_time(edit self, seconds: F64, edit world: World) {

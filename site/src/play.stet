@@ -56,20 +56,20 @@ pub fn pass_time(seconds: F64) {
 
 pub fn draw(canvas: HTMLCanvasElement) {
   graphics.resize_to_display(canvas)
-  @controls.resize(F64(canvas.client_width), F64(canvas.client_height))
+  @controls.resize(F64(canvas.client_width), F64(canvas.client_height), @world)
   scene.draw(@world, @looks, canvas, @camera.in_view(), F32(@unspent))
 }
 
 // ## The view and the pointer
 
-pub fn move_view(motion: Motion) { @controls.move_view(motion) }
+pub fn move_view(motion: Motion) { @controls.move_view(motion, @world) }
 
 pub fn zoom_by(scale: F64) {
   move_view(Motion { x: @camera.width / 2.0, y: @camera.height / 2.0, scale })
 }
 
 pub fn choose(tool: Tool) { @controls.hand.choose(tool, @world) }
-pub fn turn_wheel(event: PointerEvent) { @controls.turn_wheel(event) }
+pub fn turn_wheel(event: PointerEvent) { @controls.turn_wheel(event, @world) }
 pub fn press(event: PointerEvent) { @controls.press(event, @world) }
 pub fn move(event: PointerEvent) { @controls.move(event, edit @world) }
 pub fn lift(event: PointerEvent) { @controls.lift(event, edit @world) }

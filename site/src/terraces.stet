@@ -52,16 +52,21 @@ pub fn Terraces.nearest_basin(self, point: Vec2) -> Size {
   best
 }
 
-// The lip whose stretch of rim or wall is nearest to a point, if any is within reach.
+// How far a point is from a lip's stretch of rim and wall.
+pub fn Terraces.distance_to(self, lip: Size, point: Vec2) -> F32 {
+  x = clamp(point.x, @spans[lip].left, @spans[lip].right)
+  bowl = @bowls[@lips[lip].upper]
+  (vec2(x, clamp(point.y, bowl.front(x), bowl.foot(x))) - point).length()
+}
+
+// The lip that's nearest to a point, if any is within reach.
 pub fn Terraces.lip_near(self, point: Vec2, reach: F32) -> Size? {
   claim if result is some(lip) { lip < @spans.size }
 
   var best: Size? = none, least = reach
   for lip, span in @spans {
-    x = clamp(point.x, span.left, span.right)
-    if (x - point.x).abs() >= least { continue }
-    bowl = @bowls[@lips[lip].upper]
-    distance = (vec2(x, clamp(point.y, bowl.front(x), bowl.foot(x))) - point).length()
+    if max(span.left - point.x, point.x - span.right) >= least { continue }
+    distance = @distance_to(lip, point)
     if distance < least { (best, least) = (lip, distance) }
   }
 
