@@ -136,3 +136,13 @@ test "a full pool below a dry basin isn't called dry" {
     expect held.sound(scene) is some(pool) and pool.water.total() > 0
   }
 }
+
+test "a pointer that trembles where two lips meet doesn't build them to the top" {
+  var (held, scene) = holding(:raise)
+  held.press(vec2(37.15, 10.17), scene)
+  for twitch in 0..12 {
+    held.move(vec2(32.15 + F32(twitch % 2) * 0.07, 10.17), edit scene)
+  }
+
+  expect changes(World(1), scene).map(((_, change)) => change).max() == 12
+}
