@@ -1,3 +1,4 @@
+import random
 import shading { vec2 }
 
 const lip = 900
@@ -145,4 +146,25 @@ test "a pointer that trembles where two lips meet doesn't build them to the top"
   }
 
   expect changes(World(1), scene).map(((_, change)) => change).max() == 12
+}
+
+test "only time makes a second stroke, however the pointer wanders about one spot" (seed: Int) {
+  var (held, scene) = holding(:raise)
+  var rng = random.new(seed)
+  (first, spot) = (copy scene, scene.terraces.spout(Size(rng.below(scene.terraces.lips.size))))
+  held.press(spot, scene)
+  for _ in 0..40 {
+    (x, y) = rng.float32_pair()
+    held.move(spot + (vec2(x, y) - 0.5) * 0.55, edit scene)
+  }
+
+  expect changes(first, scene).all(((_, change)) => change == 12)
+}
+
+test "a drag that goes back along its channel cuts it deeper" {
+  var (held, scene) = holding(:notch)
+  spout = scene.terraces.spout(lip)
+  held.press(spout - vec2(0, 2), scene)
+  for end in [spout + vec2(0, 2), spout - vec2(0, 2)] { held.move(end, edit scene) }
+  expect scene.hill.stone.rise(lip) == max(World(1).hill.stone.rise(lip) - 24, 1)
 }
