@@ -21,22 +21,25 @@ const stroke_seconds = 0.5
 // A `poised` tool hasn't made its first stroke yet.
 pub type Grip = empty | poised | carving | carrying(spring: Size) | panning
 
-// `lip` is the one that the tool is on, and `wait` is the seconds until its next stroke.
+// `lip` is the one that the tool is on, and `wait` is the seconds until its next stroke. `struck`
+// has the lips that it has struck and stayed within reach of.
 pub type Hand {
   pub readonly tool: Tool = :notch,
   pub readonly position: Vec2? = none,
   pub readonly grip: Grip = :empty,
   pub readonly lip: Size? = none,
   wait: F64 = 0.0,
+  struck: List<Size> = [],
 }
   // Look never takes hold of a rim or a spring.
   claim if @tool == :look { @lip is none and @grip is :empty | :panning }
 
 pub fn Hand.new() -> Hand { Hand {} }
 
-// Whether the lip or spring that it holds is one that this world has.
+// Whether its lips and its spring are ones that this world has.
 pub fn Hand.fits(self, world: World) -> Bool {
   if @lip is some(lip) and lip >= world.terraces.lips.size { return false }
+  if @struck.any(lip => lip >= world.terraces.lips.size) { return false }
   not (@grip is :carrying(spring) and spring >= world.springs.size)
 }
 
@@ -81,7 +84,7 @@ pub fn Hand.press(edit self, point: Vec2, world: World) {
   claim @fits(world)
 
   @hover(point, world)
-  @wait = first_stroke_seconds
+  (@wait, @struck) = (first_stroke_seconds, [])
   @grip = if @tool != :look and world.spring_at(point) is some(spring) {
     :carrying(spring)
   } else if @lip is none {
@@ -159,7 +162,8 @@ fn Hand.hover(edit self, point: Vec2, world: World) {
   @lip = if can_carve { world.terraces.lip_near(point, press_reach) } else { none }
 }
 
-// Strikes each rim on the way to a point, however fast the pointer went.
+// Strikes each rim on the way to a point, however fast the pointer went. It has to leave a rim
+// before it can strike that one again, or a tremble would make many strokes.
 fn Hand.drag(edit self, to: Vec2, edit world: World) {
   proved require @tool != :look and @fits(world)
   claim @fits(world)
@@ -168,11 +172,11 @@ fn Hand.drag(edit self, to: Vec2, edit world: World) {
   from = @position else to
   steps = ((to - from).length() / drag_reach).to_int_clamped(1, 1000)
   for step in 1..=steps {
-    crossed = world.terraces.lip_near(from.mix(to, F32(step) / F32(steps)), drag_reach)
-    if crossed is not none and crossed != @lip {
-      @lip = crossed
-      @strike(edit world)
-    }
+    point = from.mix(to, F32(step) / F32(steps))
+    @struck.retain(lip => world.terraces.distance_to(lip, point) < press_reach)
+    crossed = world.terraces.lip_near(point, drag_reach) else continue
+    @lip = crossed
+    if not @struck.has(crossed) { @strike(edit world) }
   }
 }
 
@@ -181,5 +185,7 @@ fn Hand.strike(edit self, edit world: World) {
   claim @fits(world)
 
   (@grip, @wait) = (:carving, stroke_seconds)
-  if @lip is some(lip) { world.carve(lip, @tool.stroke) }
+  lip = @lip else return
+  world.carve(lip, @tool.stroke)
+  if not @struck.has(lip) { @struck.push(lip) }
 }
