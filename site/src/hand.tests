@@ -168,3 +168,12 @@ test "a drag that goes back along its channel cuts it deeper" {
   for end in [spout + vec2(0, 2), spout - vec2(0, 2)] { held.move(end, edit scene) }
   expect scene.hill.stone.rise(lip) == max(World(1).hill.stone.rise(lip) - 24, 1)
 }
+
+test "a tap on a spring doesn't go to the spring beside it" {
+  var (held, scene) = holding(:notch)
+  scene.move_spring(0, scene.terraces.bowls[160].heart())
+  scene.move_spring(1, scene.terraces.bowls[172].heart())
+  held.press(scene.mouth(1), scene)
+  held.lift(true, edit scene)
+  expect scene.springs[0].dye == :turquoise and scene.springs[1].dye == :indigo
+}
