@@ -15,6 +15,9 @@ pub const ticks_per_second = 20
 // Each spring has released this many drops before anyone looks, so that the hill isn't bare.
 const head_start = 900
 
+// The pointer can take a spring from this far away.
+const spring_reach: F32 = 0.7
+
 pub data Spring { basin: Size, dye: Dye }
 
 // Where the springs begin, in the picture's units.
@@ -92,11 +95,25 @@ pub fn World.mouth(self, spring: Size) -> Vec2 {
   @terraces.bowls[@springs[spring].basin].heart() - vec2(0, 0.42)
 }
 
+// How far a point is from the middle of a spring's cone.
+fn World.distance_to(self, spring: Size, point: Vec2) -> F32 {
+  require spring < @springs.size
+
+  (@mouth(spring) + vec2(0, 0.1) - point).length()
+}
+
 pub fn World.spring_at(self, point: Vec2) -> Size? {
   claim if result is some(spring) { spring < @springs.size }
 
+  // No spring that's within reach is passed over for a farther one, or for none.
+  claim every other in 0..@springs.size {
+    if @distance_to(other, point) < spring_reach {
+      result is some(spring) and @distance_to(spring, point) <= @distance_to(other, point)
+    }
+  }
+
   for spring in 0..@springs.size {
-    if (@mouth(spring) + vec2(0, 0.1) - point).length() < 0.7 { return spring }
+    if @distance_to(spring, point) < spring_reach { return spring }
   }
 
   none
