@@ -172,6 +172,8 @@ fn Hand.drag(edit self, to: Vec2, edit world: World) {
   from = @position else to
   steps = ((to - from).length() / drag_reach).to_int_clamped(1, 1000)
   for step in 1..=steps {
+    invariant @fits(world)
+
     point = from.mix(to, F32(step) / F32(steps))
     @struck.retain(lip => world.terraces.distance_to(lip, point) < press_reach)
     crossed = world.terraces.lip_near(point, drag_reach) else continue
