@@ -44,3 +44,10 @@ test "spillways that were told not to grow stay that way on a new hill" {
 
   expect not tab.is_checked(crust)
 }
+
+test "holding P down leaves the hill paused" {
+  tab = open_tab("/")
+  tab.key_down("p")
+  tab.key_repeat("p")
+  expect tab.attribute("Pause", "aria-pressed") == "true"
+}
