@@ -51,3 +51,11 @@ test "holding P down leaves the hill paused" {
   tab.key_repeat("p")
   expect tab.attribute("Pause", "aria-pressed") == "true"
 }
+
+test "a shortcut that's held down acts just once" {
+  (tab, key) = (open_tab("/"), all[each(0..all.size)].keys)
+  tab.key_down(key)
+  shown = tab.screen()
+  tab.key_repeat(key)
+  expect tab.screen() == shown
+}
