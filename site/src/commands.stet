@@ -31,7 +31,7 @@ pub fn run(chosen: Action) {
 }
 
 pub fn press_key(event: KeyEvent) {
-  if @listener.press(event, all) is some(chosen) { run(chosen) }
+  if @listener.press(event, all) is some(chosen) and not event.repeat { run(chosen) }
 }
 
 // The arrows, +, - and 0 move the view.
