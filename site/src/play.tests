@@ -151,7 +151,11 @@ test "the water outlasts the loss of the GPU" {
   sight = open_paused()
   sight.run_for(1s)
   sight.tab.lose_gpu(missing_for: 3s)
-  wait(6s)
+  wait(3s)
+  expect sight.tab.texts(css(".alert"))
+    == ["The browser has lost its GPU. The hill will wait for it."]
+  wait(3s)
+  expect sight.tab.count(css(".alert")) == 0
   sight.run_for(1s)
   sight.draw()
   expect released(sight.tab) == 7680 + 64
