@@ -14,16 +14,21 @@ import ./toolbar { Toolbar }
 // No handler throws the hill away without asking.
 claim before play.start_over(_) { dialog.confirm returned true }
 
+// A GPU is `missing` only if the page has never had one.
+type GpuState = starting | running | missing | lost
+
 var screen: HTMLCanvasElement? = none
-var has_gpu: Bool? = none
+var gpu_state = GpuState.starting
 
 // A browser may take its GPU away, as after a long sleep, and then have none for a while.
 task find_gpu {
   loop {
-    @has_gpu = await gpu.start()
-    if @has_gpu == true {
+    if await gpu.start() {
+      @gpu_state = :running
       await gpu.lost()
-      @has_gpu = none
+      @gpu_state = :lost
+    } else if @gpu_state == :starting {
+      @gpu_state = :missing
     }
 
     await sleep(2s)
@@ -31,7 +36,7 @@ task find_gpu {
 }
 
 task animate {
-  run while @has_gpu == true and @screen is some(canvas)
+  run while @gpu_state == :running and @screen is some(canvas)
 
   var last_frame = await Window.next_frame()
   loop {
@@ -75,8 +80,10 @@ view Page() {
         on.zoom={play.zoom_by(value)}
       />
     </div>
-    if @has_gpu == false {
+    if @gpu_state == :missing {
       <p class="alert" role="alert">"This page needs a browser that has WebGPU."</p>
+    } else if @gpu_state == :lost {
+      <p class="alert" role="alert">"The browser has lost its GPU. The hill will wait for it."</p>
     }
     if commands.shows_help { <Help/> }
     <dialog.ConfirmDialog/>
