@@ -169,3 +169,16 @@ test "on a phone, the toolbar is one row that fits" {
   (first, last) = (tab.bounding_box("Notch"), tab.bounding_box("Help"))
   expect first.x > 0.0 and last.x + last.width < 360.0 and last.y < first.y + first.height
 }
+
+test "the browser asks before a carved hill is left, and not before one that was only watched" {
+  set_time_limit(12m)
+  sight = open_paused()
+  sight.run_for(1s)
+  sight.tab.reload()
+  expect sight.tab.browser_messages().is_empty()
+
+  wait(500ms)
+  sight.tap(vec2(70, 31))
+  sight.tab.reload()
+  expect sight.tab.browser_messages() == ["Leave site?"]
+}
