@@ -58,8 +58,10 @@ pub fn Hand.sound(self, world: World) -> Sounding? {
   Sounding(world.hill, try world.terraces.basin_at(try @position))
 }
 
-// What one event may do to the world. No hand ever moves a drop.
+// What one event may do to the world. No hand ever moves a drop, or makes a change that the page
+// doesn't know it would lose.
 spec fn Hand.may_change(self, before: World, after: World) -> Bool {
+  if not after.is_edited { return identical(after, before) }
   match @grip {
     :empty | :panning => identical(after, before)
     :poised | :carving => is_only_carved(before, after)

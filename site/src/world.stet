@@ -32,11 +32,13 @@ const first_springs: List<(F32, F32, Dye)> = [
   (17, 26, :turquoise),
 ]
 
+// `is_edited` is whether anyone has carved it or changed a spring.
 pub type World {
   pub readonly terraces: Terraces,
   pub readonly hill: Hill,
   pub readonly springs: List<Spring>,
   pub grows_crust: Bool = true,
+  pub readonly is_edited: Bool = false,
   crust: Crust,
 }
   // The picture has just the basins and lips that the water goes by.
@@ -67,6 +69,7 @@ pub fn World.tick(edit self, ticks_per_drop: Int = 5) {
   claim before Hill.release(_, basin, dye) { (old @springs).has(Spring { basin, dye }) }
   claim @hill.ticks == old @hill.ticks + 1
   claim @springs == old @springs and @grows_crust == old @grows_crust
+  claim @is_edited == old @is_edited
   claim @grows_crust or identical(@hill.stone, old @hill.stone)
 
   for turn, spring in @springs {
