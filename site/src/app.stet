@@ -1,6 +1,7 @@
 // The page: a canvas that's drawn on each frame, and the controls that lie over it.
 import browser
 import gpu
+import router
 import extra/zoomable/buttons
 import widgets/dialog
 import widgets/tooltips
@@ -33,6 +34,13 @@ task find_gpu {
 
     await sleep(2s)
   }
+}
+
+// Nothing is saved, so leaving the page loses the hill.
+task guard_the_hill {
+  run while play.world.is_edited
+
+  await router.ask_before_leaving("Leave this hill? Its water, stains and carvings will be lost.")
 }
 
 task animate {

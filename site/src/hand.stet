@@ -175,6 +175,7 @@ fn Hand.drag(edit self, to: Vec2, edit world: World) {
   steps = ((to - from).length() / drag_reach).to_int_clamped(1, 1000)
   for step in 1..=steps {
     invariant @fits(world)
+    invariant world.is_edited or identical(world, old world)
 
     point = from.mix(to, F32(step) / F32(steps))
     @struck.retain(lip => world.terraces.distance_to(lip, point) < press_reach)

@@ -89,6 +89,7 @@ pub fn World.carve(edit self, lip: Size, change: Int) {
   }
 
   @hill.carve(lip, change)
+  @is_edited = true
 }
 
 // Where a spring is in the picture.
@@ -136,7 +137,9 @@ pub fn World.move_spring(edit self, spring: Size, point: Vec2) {
     or every other in old @springs { other.basin != @springs[spring].basin }
 
   basin = @terraces.nearest_basin(point)
-  if not @springs.any(other => other.basin == basin) { @springs[spring].basin = basin }
+  if @springs.any(other => other.basin == basin) { return }
+  @springs[spring].basin = basin
+  @is_edited = true
 }
 
 pub fn World.change_dye(edit self, spring: Size) {
@@ -145,6 +148,7 @@ pub fn World.change_dye(edit self, spring: Size) {
   claim @springs[spring].dye != old @springs[spring].dye
 
   @springs[spring].dye = Dye.all[(Int(@springs[spring].dye) + 1) % Dye.all.size]
+  @is_edited = true
 }
 
 spec fn World.differs_only_in(self, spring: Size, before: World) -> Bool {
