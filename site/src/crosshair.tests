@@ -25,3 +25,53 @@ test "the keys read the same card as the mouse does" {
   sight.point_at(sight.middle + vec2(-3, 5))
   expect by_keys.size == 1 and by_keys == card(sight)
 }
+
+// `tool` is its key, and the places are in units from the middle of the window.
+data Gesture { tool: Text, from: (Int, Int), to: (Int, Int), held_for: Duration = 0s }
+
+const gestures: List<Gesture> = [
+  // A tap, a hold and a drag on rims.
+  Gesture { tool: "1", from: (1, -2), to: (1, -2) },
+  Gesture { tool: "2", from: (1, -2), to: (1, -2), held_for: 1s },
+  Gesture { tool: "1", from: (1, -3), to: (1, -1) },
+  // A tap and a drag on a spring, and a drag of the view.
+  Gesture { tool: "1", from: (-5, -1), to: (-5, -1) },
+  Gesture { tool: "2", from: (-5, -1), to: (-2, -3) },
+  Gesture { tool: "3", from: (-2, -3), to: (0, 0) },
+]
+
+fn point_of(place: (Int, Int)) -> Vec2 { vec2(F32(44 + place.0), F32(26 + place.1)) }
+
+// What the page shows a second after each gesture.
+fn screens(uses_keys: Bool) -> List<Text> {
+  sight = open_paused()
+  var shown = List<Text>(), last = (0, 0)
+  for gesture in gestures {
+    (from, to) = (gesture.from, gesture.to)
+    sight.tab.press(gesture.tool)
+    if uses_keys {
+      walk(sight, from.0 - last.0, from.1 - last.1)
+      sight.tab.key_down("space")
+      walk(sight, to.0 - from.0, to.1 - from.1)
+      sight.tab.key_repeat("space")
+    } else {
+      sight.point_at(point_of(from))
+      sight.tab.pointer_down()
+      sight.point_at(point_of(to))
+    }
+
+    wait(gesture.held_for)
+    if uses_keys { sight.tab.key_up("space") } else { sight.tab.pointer_up() }
+    sight.run_for(1s)
+    shown.push(sight.tab.screen())
+    last = to
+  }
+
+  sight.tab.close()
+  shown
+}
+
+test "each gesture does the same by the keys as by the mouse" {
+  set_time_limit(12m)
+  expect screens(true) == screens(false)
+}
