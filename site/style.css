@@ -7,6 +7,7 @@ canvas { position: fixed; inset: 0; width: 100%; height: 100%; touch-action: non
 main > .alert { position: fixed; top: 45%; left: 50%; translate: -50% -50%; }
 canvas.carves { cursor: crosshair; }
 canvas.holds { cursor: grabbing; }
+.crosshair { position: fixed; display: grid; translate: -50% -50%; font-size: 1.5rem; color: #fff; filter: drop-shadow(0 0 1px #000) drop-shadow(0 0 1px #000); pointer-events: none; }
 
 .panel {
   padding: 0.4rem;

@@ -7,6 +7,7 @@ import widgets/dialog
 import widgets/tooltips
 import ./camera
 import ./commands
+import ./crosshair { Crosshair }
 import ./help { Help }
 import ./play
 import ./readouts { PoolCard, Totals }
@@ -68,9 +69,14 @@ view Page() {
       class.holds={play.hand.grip is :carrying(_) | :panning}
       tabindex="0"
       autofocus
-      on.keydown={commands.steer(event)}
+      on.keydown={if not crosshair.press_key(event) { commands.steer(event) }}
+      on.keyup={crosshair.lift_key(event)}
+      on.blur={crosshair.put_away()}
       on.mount={@screen = element}
-      on.pointerdown={play.press(event)}
+      on.pointerdown={
+        crosshair.put_away()
+        play.press(event)
+      }
       on.pointermove={play.move(event)}
       on.pointerup={play.lift(event)}
       on.pointercancel={play.cancel(event)}
@@ -88,6 +94,7 @@ view Page() {
         on.zoom={play.zoom_by(value)}
       />
     </div>
+    <Crosshair/>
     if @gpu_state == :missing {
       <p class="alert" role="alert">"This page needs a browser that has WebGPU."</p>
     } else if @gpu_state == :lost {

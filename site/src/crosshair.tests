@@ -75,3 +75,27 @@ test "each gesture does the same by the keys as by the mouse" {
   set_time_limit(12m)
   expect screens(true) == screens(false)
 }
+
+test "the crosshair is drawn where it points, and Space carves nothing until it's shown" {
+  set_time_limit(12m)
+  sight = open_paused()
+  sight.tab.press_in(css("canvas"), "space")
+  walk(sight, 2, -1)
+  box = sight.tab.bounding_box(css(".crosshair"))
+  expect (box.x + box.width / 2.0, box.y + box.height / 2.0) == (368.0, 200.0)
+  sight.tab.reload()
+  expect sight.tab.browser_messages().is_empty()
+}
+
+test "a tool that Space holds down is dropped when the hill loses the focus" {
+  set_time_limit(12m)
+  sight = open_paused()
+  walk(sight, 1, -2)
+  uncarved = card(sight)
+  sight.tab.key_down("space")
+  sight.tab.focus("Notch")
+  wait(1s)
+  expect sight.tab.count(css(".crosshair")) == 0
+  sight.point_at(point_of((1, -2)))
+  expect card(sight) == uncarved
+}

@@ -26,7 +26,10 @@ pub view Help() {
         "Running water slowly builds up its spillways"
       </label>
       <shortcuts.Sheet class="wide-only" commands={commands.all}/>
-      <p class="muted wide-only">"On the hill, the arrow keys move the view, and + and - zoom."</p>
+      <p class="muted wide-only">
+        "On the hill, the arrow keys move the view, and + and - zoom. "
+        "With Shift, the arrows move a crosshair, and Space presses the tool there."
+      </p>
       <button class="primary" on.click={commands.run(:help)}>"Back to the hill"</button>
     </div>
   </Dialog>
