@@ -29,18 +29,27 @@ pub spec fn is_held_back(stone: Stone, before: [Drops], after: [Drops]) -> Bool 
     }
 }
 
+// Whether none of these basins has risen above the highest level that any of them had.
+pub spec fn is_not_heaped(stone: Stone, before: [Drops], after: [Drops], basins: [Size]) -> Bool {
+  every basin in basins {
+    any other in basins { level(stone, after, basin) <= level(stone, before, other) }
+  }
+}
+
 // Moves a lake toward one level. If its drops don't divide evenly, the first odd one goes to the
 // basin that's at `favored` in its list.
 pub fn level_out(stone: Stone, edit water: List<Drops>, lake: Pool, favored: Size?, edit rng: Rng) {
   proved require lake.is_whole(stone, water)
   claim is_rearranged(old water, water, lake.basins)
   claim is_held_back(stone, old water, water)
+  claim is_not_heaped(stone, old water, water, lake.basins)
 
   // The links form a tree. Spare drops are gathered toward its root, and then dealt back out.
   var spare =
     spare_drops(lake.basins.map(basin => level(stone, water, basin)), favored) else too_many()
   for i, link in reverse lake.links {
     invariant is_held_back(stone, old water, water)
+    invariant is_not_heaped(stone, old water, water, lake.basins)
 
     // A basin only gains until its own turn, so each link is still drowned when it's poured over.
     invariant reach_their_links(stone, water, lake, 0)
@@ -55,6 +64,7 @@ pub fn level_out(stone: Stone, edit water: List<Drops>, lake: Pool, favored: Siz
 
   for i, link in lake.links {
     invariant reach_their_links(stone, water, lake, i)
+    invariant is_not_heaped(stone, old water, water, lake.basins)
 
     (child, parent) = (lake.basins[i + 1], lake.basins[link.parent])
     lacking = spare[i + 1].checked_mul(-1) else too_many()
@@ -109,6 +119,9 @@ fn pour(
   claim level(stone, water, from) >= min(level(stone, old water, from), stone.heights[lip])
   claim water[to].total() >= old water[to].total()
   claim is_held_back(stone, old water, water)
+
+  // Nothing pours uphill.
+  claim water == old water or level(stone, water, to) <= level(stone, old water, from)
 
   for _ in 0..most {
     if level(stone, water, from) <= max(stone.heights[lip], level(stone, water, to)) { return }

@@ -88,10 +88,13 @@ pub spec fn landing(falls: [Fall], tick: Int, into: Size?, dye: Dye) -> Int {
   falls.count(fall => fall.lands_at <= tick and fall.into == into and fall.dye == dye)
 }
 
-// Drops move among the basins of one whole lake.
+// Drops move among the basins of one whole lake. None sinks below its lips, or rises above the
+// highest of them, which could make a lake spill before it was full.
 pub spec fn is_leveling(before: State, after: State, lake: Pool) -> Bool {
   lake.is_whole(before.stone, before.water)
     and currents.is_rearranged(before.water, after.water, lake.basins)
+    and currents.is_held_back(before.stone, before.water, after.water)
+    and currents.is_not_heaped(before.stone, before.water, after.water, lake.basins)
     and identical(after, State { ..before, water: after.water })
 }
 
