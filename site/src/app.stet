@@ -12,9 +12,11 @@ import ./help { Help }
 import ./play
 import ./readouts { PoolCard, Totals }
 import ./toolbar { Toolbar }
+import ./world { World }
 
 // No handler throws the hill away without asking.
 claim before play.start_over(_) { dialog.confirm returned true }
+claim before World.new(seed) { seed == 1 or dialog.confirm returned true }
 
 // A GPU is `missing` only if the page has never had one.
 type GpuState = starting | running | missing | lost

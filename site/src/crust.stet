@@ -48,7 +48,7 @@ pub fn Crust.grow(edit self, edit hill: Hill) {
 }
 
 // Only a lip that water has crossed may change. A dam stands, and no other lip becomes one.
-spec fn is_weathered(before: Stone, after: Stone, crossed: [Size]) -> Bool {
+pub spec fn is_weathered(before: Stone, after: Stone, crossed: [Size]) -> Bool {
   after.lips == before.lips and after.floors == before.floors and every lip in 0..before.lips.size {
     if crossed.has(lip) and before.rise(lip) < 40 {
       after.rise(lip) < 40

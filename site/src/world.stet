@@ -71,6 +71,7 @@ pub fn World.tick(edit self, ticks_per_drop: Int = 5) {
   claim @springs == old @springs and @grows_crust == old @grows_crust
   claim @is_edited == old @is_edited
   claim @grows_crust or identical(@hill.stone, old @hill.stone)
+  claim crust.is_weathered(old @hill.stone, @hill.stone, @hill.just_crossed())
 
   for turn, spring in @springs {
     if (@hill.ticks + turn) % ticks_per_drop == 0 { @hill.release(spring.basin, spring.dye) }
