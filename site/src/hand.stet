@@ -3,7 +3,7 @@ import shading { Vec2 }
 import ./rules/census { Sounding }
 import ./world { World }
 
-// A stroke is more than any two lips of a new rim differ by, so one is enough to turn a stream.
+// A stroke is more than the rises of two new lips differ by, so one nearly always turns a stream.
 pub table Tool | label: Str | stroke: Int {
   notch        | "Notch"    | -12
   raise        | "Raise"    | 12
