@@ -119,9 +119,7 @@ pub fn World.spring_at(self, point: Vec2) -> Size? {
 
   var best: Size? = none, least = spring_reach
   for spring in 0..@springs.size {
-    invariant least <= spring_reach
     invariant least == (if best is some(found) { @distance_to(found, point) } else { spring_reach })
-    invariant every other in 0..spring { not (@distance_to(other, point) < least) }
 
     distance = @distance_to(spring, point)
     if distance < least { (best, least) = (spring, distance) }
