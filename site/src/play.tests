@@ -146,6 +146,28 @@ test "a new hill replaces this one only once that's confirmed" {
   expect figures(sight.tab, ".totals")[0] != Ledger(World(1).hill).in_pools
 }
 
+test "the view, the tools' buttons, the help and the window's size leave the hill as it is" {
+  set_time_limit(12m)
+  (sight, rim) = (open_paused(), vec2(70, 30.5))
+  sight.run_for(1s)
+  uncarved = card_at(sight, rim)
+  sight.tap(rim)
+  notched = card_at(sight, rim)
+  expect notched != uncarved
+
+  sight.tab.resize(900, 500)
+  for label in ["Zoom in", "Zoom in", "Zoom out", "Show all", "Raise", "Look", "Notch"] {
+    sight.tab.click(label)
+  }
+
+  for label in ["Help", "Back to the hill"] { sight.tab.click(label) }
+  for key in ["+", "left", "-", "0", "2", "3", "1"] { sight.tab.press_in(css("canvas"), key) }
+  sight.tab.resize(704, 416)
+  wait(500ms)
+  expect released(sight.tab) == 7712
+  expect card_at(sight, rim) == notched
+}
+
 test "the water outlasts the loss of the GPU" {
   set_time_limit(12m)
   sight = open_paused()
