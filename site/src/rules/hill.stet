@@ -7,7 +7,8 @@ import ./drops { Drops, Dye }
 import ./history { History }
 import ./laws { State, falling, landing }
 import ./pools { Outlet, Pool }
-import ./stone { Stone }
+import ./snapshot { Snapshot }
+import ./stone { Lip, Stone }
 
 must only panic explicitly
 
@@ -21,6 +22,15 @@ pub type Source = spring | lip(Size)
 
 // A drop in the air. If there's no basin for it to fall `into`, it's leaving the hill.
 pub data Fall { dye: Dye, source: Source, into: Size?, lands_at: Int }
+
+// Whether it's soon to land, and is on its way from a spring into a basin, or over one of these
+// lips to either side of it.
+pub fn Fall.fits(self, lips: [Lip], basin_count: Size, ticks: Size) -> Bool {
+  ticks < @lands_at <= Int(ticks) + fall_ticks and match @source {
+    :spring => @into is some(basin) and basin < basin_count
+    :lip(lip) => lip < lips.size and (@into == lips[lip].upper or @into == lips[lip].lower)
+  }
+}
 
 // `water` has what each basin holds, and `stains` all the drops that have spilled over each lip.
 pub type Hill {
@@ -55,6 +65,9 @@ pub type Hill {
       and (if fall.into is some(basin) { basin < @water.size })
       and (if fall.source is :lip(lip) { lip < @stains.size })
   }
+  claim every fall in @falls { fall.fits(@stone.lips, @water.size, @ticks) }
+  // No method gets around the laws by starting the history again.
+  claim every method { identical(@history.first(), old @history.first()) }
 
 pub fn Hill.new(take stone: Stone) -> Hill {
   claim identical(result.stone, stone) and result.released.total() == 0
@@ -64,6 +77,50 @@ pub fn Hill.new(take stone: Stone) -> Hill {
   stains = List.filled(stone.lips.size, Drops {})
   spec dry = State { stone, water, stains, falls: [], released: Drops {}, gone: Drops {}, ticks: 0 }
   Hill { stone, water, stains, rng: random.new(1), history: proof_only(History.starting_at(dry)) }
+}
+
+pub fn Hill.snapshot(self) -> Snapshot {
+  // No hill makes a save that would be refused.
+  claim result.fits(@stone)
+
+  Snapshot {
+    heights: @stone.heights,
+    water: @water,
+    stains: @stains,
+    falls: @falls,
+    released: @released,
+    gone: @gone,
+    ticks: @ticks,
+    rng: @rng,
+  }
+}
+
+// Brings a saved hill back on the stone that it began with.
+pub fn Hill.restore(take stone: Stone, take saved: Snapshot) -> Hill? {
+  claim (result is not none) == saved.fits(stone)
+
+  // Nothing is patched up.
+  claim if result is some(hill) {
+    identical(hill.snapshot(), saved)
+      and hill.stone.floors == stone.floors
+      and hill.stone.lips == stone.lips
+  }
+
+  if not saved.fits(stone) { return none }
+  Snapshot { heights, water, stains, falls, released, gone, ticks, rng } = take saved
+  var carved = stone
+  carved.set_heights(heights)
+  spec first = State { stone: carved, water, stains, falls, released, gone, ticks }
+  history: ProofOnly<History> = proof_only(History.resuming_at(first))
+  Hill { stone: carved, water, stains, falls, released, gone, ticks, rng, history }
+}
+
+// A hill that's saved comes back, with every drop, stain and lip as it was.
+pub proof fn comes_back(hill: Hill, first_stone: Stone) {
+  require first_stone.floors == hill.stone.floors and first_stone.lips == hill.stone.lips
+  require first_stone.rims == hill.stone.rims
+  claim Hill.restore(first_stone, hill.snapshot()) is some(back)
+    and identical(back.state(), hill.state())
 }
 
 spec fn Hill.state(self) -> State {

@@ -1,3 +1,4 @@
+import json
 import ./stone { Lip }
 
 // Basin 0 stands above 1 and 2, which share a low lip. Only 2 has a way off the hill.
@@ -112,4 +113,78 @@ test "a still lake mingles its colors, and pools that a rim parts don't" {
   hill.rest()
   expect hill.depths() == [0, 9, 9]
   expect (hill.water[1].rose == 0) == is_parted
+}
+
+// A hill with drops in pools, over a lip, from a spring and gone, and a lip that's been notched.
+fn busy() -> Hill {
+  var hill = fork()
+  hill.pour_in(30)
+  hill.carve(off_hill, -2)
+  for _ in 0..20 {
+    hill.release(0, :rose)
+    hill.tick()
+  }
+
+  hill
+}
+
+test "a hill that's brought back goes on just as it would have" {
+  var hill = busy()
+  var back = Hill.restore(fork().stone, hill.snapshot()) else panic("the save is sound")
+  for _ in 0..50 {
+    expect back.stone == hill.stone and json.encode(back.snapshot()) == json.encode(hill.snapshot())
+    hill.tick()
+    back.tick()
+  }
+}
+
+test "a save whose drops don't add up for each color is refused" {
+  var saved = busy().snapshot()
+  match each(0..7) {
+    0 => saved.water[1].gold += 1
+    1 => saved.water[1].gold -= 1
+    2 => saved.gone.indigo += 1
+    3 => saved.released.turquoise += 1
+    4 => _ = saved.falls.pop()
+    // The drops of all colors together still add up.
+    5 => saved.falls[0].dye = :indigo
+    else => saved.water.fill(Drops { gold: 1 << 56 })
+  }
+
+  expect Hill.restore(fork().stone, saved) is none
+}
+
+test "a saved lip has to stand 1 to 96 steps above the higher floor beside it" {
+  var saved = busy().snapshot()
+  height = each(Int.min_value(), 20, 21, 116, 117, Int.max_value())
+  saved.heights[to_left] = height
+  expect (Hill.restore(fork().stone, saved) is not none) == [21, 116].has(height)
+}
+
+test "a save with a basin or a lip too many is refused" {
+  var saved = busy().snapshot()
+  match each(0..3) {
+    0 => saved.water.push(Drops {})
+    1 => saved.stains.push(Drops {})
+    else => saved.heights.push(5)
+  }
+
+  expect Hill.restore(fork().stone, saved) is none
+}
+
+test "a save with a drop that couldn't be in the air is refused" {
+  var saved = busy().snapshot()
+  sound = Fall { ..saved.falls[0], source: :lip(to_left), into: 1 }
+  fall = each(
+    sound,
+    Fall { ..sound, lands_at: saved.ticks },
+    Fall { ..sound, lands_at: saved.ticks + 13 },
+    Fall { ..sound, source: :lip(4) },
+    Fall { ..sound, into: 2 },
+    Fall { ..sound, into: none },
+    Fall { ..sound, source: :spring, into: 3 },
+    Fall { ..sound, source: :spring, into: none },
+  )
+  saved.falls[0] = fall
+  expect (Hill.restore(fork().stone, saved) is not none) == (fall == sound)
 }

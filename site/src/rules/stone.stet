@@ -97,3 +97,25 @@ pub fn Stone.carve(edit self, lip: Size, change: Int) {
 
   @heights[lip] += change.clamp(1 - @rise(lip), tallest_rim - @rise(lip))
 }
+
+// Whether there's a height for each lip, and each is within its limits.
+pub fn Stone.allows(self, heights: [Int]) -> Bool {
+  claim result == (heights.size == @lips.size and every id, lip in @lips {
+    1 <= heights[id] - footing(@floors, lip) <= 96
+  })
+
+  if heights.size != @lips.size { return false }
+  for id, lip in @lips {
+    floor = footing(@floors, lip)
+    if not (floor < heights[id] <= floor + tallest_rim) { return false }
+  }
+
+  true
+}
+
+pub fn Stone.set_heights(edit self, heights: [Int]) {
+  proved require @allows(heights)
+  claim identical(self, Stone { ..old self, heights })
+
+  @heights = copy heights
+}
