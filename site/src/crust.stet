@@ -30,6 +30,16 @@ pub fn Crust.new(lip_count: Size) -> Crust {
   }
 }
 
+pub fn Crust.restore(lip_count: Size, countdowns: [Int]) -> Crust? {
+  claim (result is not none)
+    == (countdowns.size == lip_count and every drops in countdowns { 1 <= drops <= 450 })
+  claim if result is some(crust) { crust.drops_until_layer == countdowns }
+
+  if countdowns.size != lip_count { return none }
+  if not countdowns.all(drops => 1 <= drops <= drops_per_layer) { return none }
+  Crust { drops_until_layer: countdowns }
+}
+
 // Call this after each tick of the hill.
 pub fn Crust.grow(edit self, edit hill: Hill) {
   proved require @drops_until_layer.size == hill.stone.lips.size

@@ -10,6 +10,20 @@ test "any new hill is well laid out" (seed: Seed) {
   expect_good_layout(seed)
 }
 
+// A save has only the seed of its layout. If this fails, the hills that people have saved are lost.
+test "a seed grows the hill that it always has" {
+  (seed, known) = each(
+    (1, (639049, 660199748, 32044)),
+    (2, (641406, 689658330, 32403)),
+    (999_999, (646902, 687842216, 31864)),
+  )
+  var rng = random.new(seed)
+  (terraces, stone) = lay_out(edit rng)
+  links = stone.lips.sum(lip => Int(lip.upper) * (lip.lower else 1))
+  widths = terraces.spans.sum(span => ((span.right - span.left) * 20).round().to_int_clamped())
+  expect (stone.floors.sum(), links, widths) == known
+}
+
 fn expect_good_layout(seed: Int) {
   var rng = random.new(seed)
   (terraces, stone) = lay_out(edit rng)

@@ -1,4 +1,5 @@
 // Plays on a hill of full size, with tools, springs and growing spillways all at work together.
+import json
 import random { Rng }
 import shading { Vec2, vec2 }
 import ./hand { Hand, Tool }
@@ -7,7 +8,7 @@ import ./picture/looks { Looks }
 import ./rules/census { Ledger, Sounding, Survey }
 import ./rules/hill { Hill }
 import ./rules/model
-import ./world { World }
+import ./world { SavedWorld, World }
 
 // The page picks a new hill's seed from these.
 type Seed = Int where 0 <= it < 1_000_000
@@ -133,4 +134,26 @@ test "after any play, a whole hill's figures are true, and a flood drains to the
   model.come_to_rest(edit played)
   expect model.levels(played) == full
   expect_true_figures(played)
+}
+
+test "after any play, a hill that's saved and brought back goes on just as it would have" (
+  seed: Seed,
+  grows_crust: Bool,
+) {
+  set_time_limit(12m)
+  var session = Session(seed)
+  session.world.grows_crust = grows_crust
+  for _ in 0..10 { session.make_gesture() }
+  var kept = copy session.world
+  var back = World.restore(json.decode_saved<SavedWorld>(json.encode(kept.to_saved())))
+    else panic("the save was refused")
+  expect back.terraces == kept.terraces and back.first_rises == kept.first_rises
+  expect back.grows_crust == grows_crust and back.is_edited == kept.is_edited
+  for _ in 0..100 {
+    expect back.hill.stone == kept.hill.stone and back.springs == kept.springs
+    expect back.hill.water == kept.hill.water and back.hill.stains == kept.hill.stains
+    expect back.hill.falls == kept.hill.falls and Ledger(back.hill) == Ledger(kept.hill)
+    back.tick()
+    kept.tick()
+  }
 }

@@ -1,4 +1,5 @@
 // A hill and its springs, with a place in the picture for each of their parts.
+import json { Json }
 import random
 import shading { Vec2, vec2 }
 import ./crust { Crust }
@@ -6,6 +7,8 @@ import ./growth
 import ./rules/counts { too_many }
 import ./rules/drops { Dye }
 import ./rules/hill { Hill }
+import ./rules/snapshot { Snapshot }
+import ./rules/stone { tallest_rim }
 import ./terraces { Terraces }
 
 must only panic explicitly
@@ -32,11 +35,14 @@ const first_springs: List<(F32, F32, Dye)> = [
   (17, 26, :turquoise),
 ]
 
-// `is_edited` is whether anyone has carved it or changed a spring.
+// `first_rises` are the lips' rises when it was first seen, and the picture shows how far each has
+// moved since. `is_edited` is whether anyone has carved it or changed a spring.
 pub type World {
+  seed: Int,
   pub readonly terraces: Terraces,
   pub readonly hill: Hill,
   pub readonly springs: List<Spring>,
+  pub readonly first_rises: List<Int> = [],
   pub grows_crust: Bool = true,
   pub readonly is_edited: Bool = false,
   crust: Crust,
@@ -52,12 +58,77 @@ pub fn World.new(seed: Int) -> World {
   springs =
     first_springs.map(((x, y, dye)) => Spring { basin: layout.nearest_basin(vec2(x, y)), dye })
   crust = Crust(layout.lips.size)
-  var world = World { terraces: layout, hill: Hill(stone), springs, crust }
+  var world = World { seed, terraces: layout, hill: Hill(stone), springs, crust }
 
   // The springs gush through their head start, and then the rush has time to die down.
   for _ in 0..head_start { world.tick(ticks_per_drop: 1) }
   for _ in 0..15 * ticks_per_second { world.tick() }
+  world.first_rises = List.filled_by(world.hill.stone.lips.size, lip => world.hill.stone.rise(lip))
   world
+}
+
+// The layout is grown again from the seed, so a change to how it grows would spoil every save.
+pub data SavedWorld {
+  seed: Int,
+  hill: Snapshot,
+  springs: List<Spring>,
+  first_rises: List<Int>,
+  grows_crust: Bool,
+  is_edited: Bool,
+  drops_until_layer: List<Int>,
+}
+
+pub SavedWorld is Json { is_saved = true }
+
+pub fn World.to_saved(self) -> SavedWorld {
+  SavedWorld {
+    seed: @seed,
+    hill: @hill.snapshot(),
+    springs: @springs,
+    first_rises: @first_rises,
+    grows_crust: @grows_crust,
+    is_edited: @is_edited,
+    drops_until_layer: @crust.drops_until_layer,
+  }
+}
+
+// Returns none if the save breaks any rule.
+pub fn World.restore(saved: SavedWorld) -> World? {
+  // Nothing is patched up, and no time passes.
+  claim if result is some(world) { identical(world.to_saved(), saved) }
+  claim if result is some(world) {
+    world.springs.size == 8 and every later in 0..8 {
+      every earlier in 0..later { world.springs[earlier].basin != world.springs[later].basin }
+    }
+  }
+
+  SavedWorld { seed, springs, first_rises, grows_crust, is_edited, .. } = saved
+  var rng = random.new(seed)
+  (layout, stone) = growth.lay_out(edit rng)
+  if not have_own_basins(springs, layout.bowls.size) { return none }
+  if first_rises.size != layout.lips.size { return none }
+  if not first_rises.all(rise => 1 <= rise <= tallest_rim) { return none }
+  World {
+    seed,
+    hill: try Hill.restore(stone, saved.hill),
+    crust: try Crust.restore(layout.lips.size, saved.drops_until_layer),
+    terraces: layout,
+    springs,
+    first_rises,
+    grows_crust,
+    is_edited,
+  }
+}
+
+// Whether all the springs are there, and each has a real basin to itself.
+fn have_own_basins(springs: [Spring], basin_count: Size) -> Bool {
+  if springs.size != first_springs.size { return false }
+  for at, spring in springs {
+    if spring.basin >= basin_count { return false }
+    if springs[..at].any(earlier => earlier.basin == spring.basin) { return false }
+  }
+
+  true
 }
 
 pub fn World.tick(edit self, ticks_per_drop: Int = 5) {

@@ -10,7 +10,6 @@ pub type Looks {
   pub readonly basins: List<Basin>,
   pub readonly spillways: List<Spillway>,
   pub ringed: Size? = none,
-  first_rises: List<Int>,
   aimed: Size? = none,
 }
 
@@ -23,7 +22,6 @@ pub fn Looks.new(world: World) -> Looks {
       end_lip: u16(lips.partition_point(lip => lip.upper <= basin)),
     }),
     spillways: world.terraces.spans.map(span => Spillway { span }),
-    first_rises: List.filled_by(lips.size, id => world.hill.stone.rise(id)),
   }
 
   // Each part follows from the others, so they take a few rounds to agree.
@@ -63,7 +61,8 @@ fn Looks.follow_basins(edit self, world: World, ease: F32) {
 
 fn Looks.follow_lips(edit self, world: World, ease: F32) {
   for id, edit spillway in @spillways {
-    spillway.lift = mix(spillway.lift, lift_for(world.hill.stone.rise(id) - @first_rises[id]), ease)
+    spillway.lift =
+      mix(spillway.lift, lift_for(world.hill.stone.rise(id) - world.first_rises[id]), ease)
     spillway.drowned = mix(spillway.drowned, if world.hill.is_drowned(id) { 1 } else { 0 }, ease)
     spillway.flow *= 1 - ease
     crossed = F32(world.hill.stains[id].total())

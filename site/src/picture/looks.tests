@@ -55,3 +55,12 @@ test "once its spring is carried off, a stream fades and its pool darkens" {
   expect looks.spillways[outlet].flow < 0.001
   expect looks.basins[basin].tint.g < 0.7 * bright.g
 }
+
+test "a notch and a raised rim still show on a hill that's brought back" {
+  var world = World(1)
+  world.carve(900, -12)
+  world.carve(901, 12)
+  looks = Looks(World.restore(world.to_saved()) else panic("the save is sound"))
+  expect looks.spillways[900].lift < -0.1 and looks.spillways[901].lift > 0.1
+  expect looks.spillways.count(spillway => spillway.lift != 0) == 2
+}
