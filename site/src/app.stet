@@ -1,10 +1,10 @@
 // The page: a canvas that's drawn on each frame, and the controls that lie over it.
 import browser
 import gpu
-import router
 import extra/zoomable/buttons
 import widgets/dialog
 import widgets/tooltips
+import ./autosave
 import ./camera
 import ./commands
 import ./crosshair { Crosshair }
@@ -39,21 +39,14 @@ task find_gpu {
   }
 }
 
-// Nothing is saved, so leaving the page loses the hill.
-task guard_the_hill {
-  run while play.world.is_edited
-
-  await router.ask_before_leaving("Leave this hill? Its water, stains and carvings will be lost.")
-}
-
 task animate {
-  run while @gpu_state == :running and @screen is some(canvas)
+  run while @gpu_state == :running and autosave.is_visible and @screen is some(canvas)
 
   var last_frame = await Window.next_frame()
   loop {
     now = await Window.next_frame()
 
-    // A hidden tab gets no frames, so the gap is limited.
+    // A device that sleeps gets no frames, so the gap is limited.
     play.pass_time(min((now - last_frame) / 1000.0, 0.25))
     last_frame = now
     play.draw(canvas)

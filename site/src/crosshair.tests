@@ -1,7 +1,7 @@
 // These play with the keys alone. In their window, each step of the crosshair is one unit.
 import shading { Vec2, vec2 }
 import test_tabs { css, wait }
-import ./sights { Sight, open_paused }
+import ./sights { Sight, open_paused, saved_world }
 
 with test_tabs
 
@@ -44,7 +44,7 @@ fn point_of(place: (Int, Int)) -> Vec2 { vec2(F32(44 + place.0), F32(26 + place.
 
 // What the page shows a second after each gesture.
 fn screens(uses_keys: Bool) -> List<Text> {
-  sight = open_paused()
+  sight = open_paused(browser: if uses_keys { "keys" } else { "mouse" })
   var shown = List<Text>(), last = (0, 0)
   for gesture in gestures {
     (from, to) = (gesture.from, gesture.to)
@@ -83,8 +83,8 @@ test "the crosshair is drawn where it points, and Space carves nothing until it'
   walk(sight, 2, -1)
   box = sight.tab.bounding_box(css(".crosshair"))
   expect (box.x + box.width / 2.0, box.y + box.height / 2.0) == (368.0, 200.0)
-  sight.tab.reload()
-  expect sight.tab.browser_messages().is_empty()
+  sight.tab.hide()
+  expect not saved_world(sight.tab).is_edited
 }
 
 test "a tool that Space holds down is dropped when the hill loses the focus" {

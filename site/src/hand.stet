@@ -36,6 +36,9 @@ pub type Hand {
 
 pub fn Hand.new() -> Hand { Hand {} }
 
+// Whether it has hold of a rim or a spring. No other hand changes the world.
+pub fn Hand.is_at_work(self) -> Bool { @grip is :poised | :carving | :carrying(_) }
+
 // Whether its lips and its spring are ones that this world has.
 pub fn Hand.fits(self, world: World) -> Bool {
   if @lip is some(lip) and lip >= world.terraces.lips.size { return false }

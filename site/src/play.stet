@@ -6,6 +6,7 @@ import ./controls { Controls }
 import ./hand { Tool }
 import ./picture/looks { Looks }
 import ./picture/scene
+import ./saves
 import ./world { World, ticks_per_second }
 
 pub table Pace | speed: F64 {
@@ -15,7 +16,7 @@ pub table Pace | speed: F64 {
 }
 
 pub var pace = Pace.usual
-pub var world = World(1)
+pub var world = saves.load() else World(1)
 pub live camera = @controls.camera
 pub live hand = @controls.hand
 pub live sounding = @hand.sound(@world)

@@ -1,18 +1,11 @@
 // These work the page's controls, and read back its figures.
-import shading { Vec2, vec2 }
-import test_tabs { BrowserTab, css, wait }
+import shading { vec2 }
+import test_tabs { css, wait }
 import ./rules/census { Ledger, Sounding, Survey }
 import ./rules/drops { Dye }
-import ./sights { Sight, open_paused }
+import ./sights { card_at, figures, open_paused, released }
 
 with test_tabs
-
-fn figures(tab: BrowserTab, panel: Str) -> List<Int> {
-  tab.texts(css("{panel} dd"))
-    .map(text => text.replace(",", "").to_int() else panic("not a number"))
-}
-
-fn released(tab: BrowserTab) -> Int { figures(tab, ".totals")[3] }
 
 test "the totals are the hill's, and go on adding up at either pace" {
   set_time_limit(12m)
@@ -116,11 +109,6 @@ test "the wheel keeps the same basin under it" {
   expect card_at(sight, sight.middle) == middle and card_at(sight, vec2(66, 20)) != aside
 }
 
-fn card_at(sight: Sight, point: Vec2) -> List<Text> {
-  sight.point_at(point)
-  sight.tab.texts(css(".pool"))
-}
-
 test "the wheel zooms in, and a button shows the whole hill again" {
   set_time_limit(12m)
   tab = open_paused().tab
@@ -190,17 +178,4 @@ test "on a phone, the toolbar is one row that fits" {
   tab.resize(360, 740)
   (first, last) = (tab.bounding_box("Notch"), tab.bounding_box("Help"))
   expect first.x > 0.0 and last.x + last.width < 360.0 and last.y < first.y + first.height
-}
-
-test "the browser asks before a carved hill is left, and not before one that was only watched" {
-  set_time_limit(12m)
-  sight = open_paused()
-  sight.run_for(1s)
-  sight.tab.reload()
-  expect sight.tab.browser_messages().is_empty()
-
-  wait(500ms)
-  sight.tap(vec2(70, 31))
-  sight.tab.reload()
-  expect sight.tab.browser_messages() == ["Leave site?"]
 }

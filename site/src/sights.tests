@@ -1,7 +1,9 @@
-// Helpers for tests that look at the page's picture.
+// Helpers for tests that look at the page's picture, its figures and its save.
+import json
 import shading { Vec2, vec2 }
 import test_tabs { BrowserTab, css, open_blank_tab, wait }
 import ./rules/drops { Drops, Dye }
+import ./world { SavedWorld, World }
 
 const width = 704
 const height = 416
@@ -10,9 +12,9 @@ const height = 416
 // These are worked out here, so that a slip in the page's camera shows.
 pub data Sight { tab: BrowserTab, middle: Vec2 = vec2(44, 26), scale: F32 = 8 }
 
-// The page is paused before its first tick, so it shows just what `World(1)` holds.
-pub fn open_paused() -> Sight {
-  tab = open_blank_tab()
+// The page is paused before its first tick, so it shows just what `World(1)` or its save holds.
+pub fn open_paused(browser: Str = "tab") -> Sight {
+  tab = open_blank_tab(browser: browser)
   tab.add_gpu()
   tab.resize(width, height)
   tab.set_frame_rate(4)
@@ -21,6 +23,12 @@ pub fn open_paused() -> Sight {
   tab.click("Pause")
   wait(500ms)
   Sight { tab }
+}
+
+pub fn Sight.reload_paused(self) {
+  @tab.reload()
+  @tab.click("Pause")
+  wait(500ms)
 }
 
 // Zooms in eight times, and drags a point to the center.
@@ -77,6 +85,26 @@ pub fn Sight.run_for(self, time: Duration) {
   @tab.press("p")
   wait(time)
   @tab.press("p")
+}
+
+pub fn figures(tab: BrowserTab, panel: Str) -> List<Int> {
+  tab.texts(css("{panel} dd"))
+    .map(text => text.replace(",", "").to_int() else panic("not a number"))
+}
+
+pub fn released(tab: BrowserTab) -> Int { figures(tab, ".totals")[3] }
+
+pub fn card_at(sight: Sight, point: Vec2) -> List<Text> {
+  sight.point_at(point)
+  sight.tab.texts(css(".pool"))
+}
+
+pub fn saved_text(tab: BrowserTab) -> Text {
+  tab.stored(:local, "hill") else panic("nothing is saved")
+}
+
+pub fn saved_world(tab: BrowserTab) -> World {
+  World.restore(json.decode_saved<SavedWorld>(saved_text(tab))) else panic("the save is unsound")
 }
 
 // Each channel goes from 0 to 255.

@@ -38,7 +38,7 @@ const first_springs: List<(F32, F32, Dye)> = [
 // `first_rises` are the lips' rises when it was first seen, and the picture shows how far each has
 // moved since. `is_edited` is whether anyone has carved it or changed a spring.
 pub type World {
-  seed: Int,
+  pub readonly seed: Int,
   pub readonly terraces: Terraces,
   pub readonly hill: Hill,
   pub readonly springs: List<Spring>,

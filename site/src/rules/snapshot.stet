@@ -31,7 +31,8 @@ pub fn Snapshot.fits(self, stone: Stone) -> Bool {
 }
 
 fn Snapshot.adds_up(self, dye: Dye) -> Bool {
-  claim result == (@released.count(dye) == amount(@water, dye) + falling(@falls, dye) + @gone.count(dye))
+  claim result
+    == (@released.count(dye) == amount(@water, dye) + falling(@falls, dye) + @gone.count(dye))
 
   // Counting down can't overflow, however large the counts are.
   var left = Int(@released.count(dye)) - @gone.count(dye) - @falls.count(fall => fall.dye == dye)

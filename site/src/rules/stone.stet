@@ -100,9 +100,9 @@ pub fn Stone.carve(edit self, lip: Size, change: Int) {
 
 // Whether there's a height for each lip, and each is within its limits.
 pub fn Stone.allows(self, heights: [Int]) -> Bool {
-  claim result == (heights.size == @lips.size and every id, lip in @lips {
-    1 <= heights[id] - footing(@floors, lip) <= 96
-  })
+  claim result
+    == (heights.size == @lips.size
+      and every id, lip in @lips { 1 <= heights[id] - footing(@floors, lip) <= 96 })
 
   if heights.size != @lips.size { return false }
   for id, lip in @lips {

@@ -1,0 +1,129 @@
+// These leave the page and come back, and look at what the browser has kept in between.
+import json
+import shading { Vec2, vec2 }
+import test_tabs { BrowserTab, css, wait }
+import ./sights { Sight, card_at, figures, open_paused, released, saved_text, saved_world }
+import ./world { World }
+
+with test_tabs
+
+const first_totals: List<Int> = [5934, 417, 1329, 7680]
+const growth_switch = "Running water slowly builds up its spillways"
+const rim = vec2(70, 31)
+const other_rim = vec2(30, 30)
+
+fn totals(tab: BrowserTab) -> List<Int> { figures(tab, ".totals") }
+
+fn lip_at(point: Vec2) -> Size {
+  World(1).terraces.lip_near(point, 0.9) else panic("there's a rim here")
+}
+
+// How far the saved hill's lip is from where it began.
+fn saved_change(tab: BrowserTab, point: Vec2) -> Int {
+  (kept, lip) = (saved_world(tab), lip_at(point))
+  kept.hill.stone.rise(lip) - kept.first_rises[lip]
+}
+
+test "a hill that was only watched comes back, and goes on from there" {
+  set_time_limit(12m)
+  sight = open_paused()
+  expect totals(sight.tab) == first_totals
+  sight.run_for(5s)
+  before = totals(sight.tab)
+  expect saved_world(sight.tab).hill.released.total() == 7840
+  sight.reload_paused()
+  expect sight.tab.browser_messages().is_empty()
+  expect totals(sight.tab) == before and released(sight.tab) == 7840
+
+  sight.run_for(5s)
+  expect released(sight.tab) == 8000 and totals(sight.tab)[..3].sum() == 8000
+
+  // It's the very hill that there would have been with no reload.
+  var unbroken = World(1)
+  for _ in 0..200 { unbroken.tick() }
+  expect saved_text(sight.tab) == json.encode(unbroken.to_saved())
+}
+
+test "each change by a tool or the switch is saved within two seconds, and comes back" {
+  set_time_limit(12m)
+  (first, sight) = (World(1), open_paused())
+  sight.tap(rim)
+  wait(2s)
+  expect saved_change(sight.tab, rim) == -12
+  sight.tab.click("Raise")
+  sight.tap(other_rim)
+  wait(2s)
+  expect saved_change(sight.tab, other_rim) == 12
+  sight.drag(first.mouth(5), first.terraces.bowls[500].heart())
+  wait(2s)
+  expect saved_world(sight.tab).springs[5].basin == 500
+  sight.tap(first.mouth(6))
+  wait(2s)
+  expect saved_world(sight.tab).springs[6].dye == :turquoise
+  for label in ["Help", growth_switch, "Back to the hill"] { sight.tab.click(label) }
+  wait(2s)
+  expect not saved_world(sight.tab).grows_crust
+
+  places = [rim, other_rim, first.mouth(2), first.mouth(5), first.mouth(6)]
+  (saved, cards) = (saved_text(sight.tab), places.map(place => card_at(sight, place)))
+  sight.reload_paused()
+  expect sight.tab.browser_messages().is_empty()
+  expect places.map(place => card_at(sight, place)) == cards
+  expect sight.tab.attribute("Notch", "aria-pressed") == "true"
+  sight.tab.click("Help")
+  expect not sight.tab.is_checked(growth_switch)
+
+  // What it saves now is what it holds now.
+  sight.tab.store(:local, "hill", none)
+  sight.tab.hide()
+  expect saved_text(sight.tab) == saved
+}
+
+test "a tool that's held down is saved as it goes" {
+  set_time_limit(12m)
+  sight = open_paused()
+  sight.tab.click("Raise")
+  sight.point_at(rim)
+  sight.tab.pointer_down()
+  wait(2s)
+  expect saved_change(sight.tab, rim) >= 12
+}
+
+test "a running hill is saved every ten seconds, and as its tab is hidden or reloaded" {
+  set_time_limit(12m)
+  sight = open_paused()
+  sight.tab.press("p")
+  for _ in 0..8 {
+    wait(3s)
+    expect saved_world(sight.tab).hill.released.total() >= released(sight.tab) - 10 * 32
+  }
+
+  sight.tab.hide()
+  at_hiding = released(sight.tab)
+  expect saved_world(sight.tab).hill.released.total() == at_hiding
+
+  // No time passes while it's hidden.
+  wait(1m)
+  sight.tab.show()
+  expect released(sight.tab) == at_hiding
+  wait(2s)
+  before = totals(sight.tab)
+  sight.reload_paused()
+  expect totals(sight.tab) == before and released(sight.tab) > at_hiding
+}
+
+test "a new hill replaces the saved one once that's confirmed, and not if it's canceled" {
+  set_time_limit(12m)
+  sight = open_paused()
+  for label in ["New hill", "Start anew"] { sight.tab.click(label) }
+  wait(2s)
+  (saved, shown) = (saved_text(sight.tab), totals(sight.tab))
+  expect saved == json.encode(World(saved_world(sight.tab).seed).to_saved())
+  expect shown != first_totals and released(sight.tab) == 7680
+  sight.reload_paused()
+  expect totals(sight.tab) == shown
+
+  for label in ["New hill", "Cancel"] { sight.tab.click(label) }
+  sight.reload_paused()
+  expect totals(sight.tab) == shown and saved_text(sight.tab) == saved
+}

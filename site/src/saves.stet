@@ -1,0 +1,15 @@
+// The one hill that the browser keeps.
+import json
+import ./world { SavedWorld, World }
+
+const hill_key = "hill"
+
+// Returns none if there's no save, or if it can't be opened.
+pub fn load() -> World? {
+  text = try Storage.get(:local, hill_key)
+  World.restore(json.decode_saved<SavedWorld>(text) catch _ { return none })
+}
+
+pub fn save(world: World) {
+  _ = Storage.set(:local, hill_key, json.encode(world.to_saved()))
+}
