@@ -11,12 +11,19 @@ import ./crosshair { Crosshair }
 import ./help { Help }
 import ./play
 import ./readouts { PoolCard, Totals }
+import ./saves
 import ./toolbar { Toolbar }
 import ./world { World }
 
-// No handler throws the hill away without asking.
+// No handler throws the hill away without asking. Even the first hill is grown unasked only when
+// there's no save that can be opened, and no hill is brought back from anywhere but the save.
 claim before play.start_over(_) { dialog.confirm returned true }
-claim before World.new(seed) { seed == 1 or dialog.confirm returned true }
+
+claim before World.new(seed) {
+  dialog.confirm returned true or (seed == 1 and saves.load returned none)
+}
+
+claim never uses World.restore except [saves.load]
 
 // A GPU is `missing` only if the page has never had one.
 type GpuState = starting | running | missing | lost
