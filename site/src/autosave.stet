@@ -4,6 +4,7 @@ import ./saves
 
 pub var is_visible = Window.is_visible()
 
+// A tab that nobody has seen saves nothing, so it can't replace a damaged save without saying so.
 task keep_saving {
   run while @is_visible
   restart on play.hand.is_at_work(), play.pace, play.world.grows_crust, play.world.seed

@@ -1,7 +1,7 @@
 // These leave the page and come back, and look at what the browser has kept in between.
 import json
 import shading { Vec2, vec2 }
-import test_tabs { BrowserTab, css, wait }
+import test_tabs { BrowserTab, css, open_blank_tab, wait }
 import ./sights { Sight, card_at, figures, open_paused, released, saved_text, saved_world }
 import ./world { World }
 
@@ -9,6 +9,7 @@ with test_tabs
 
 const first_totals: List<Int> = [5934, 417, 1329, 7680]
 const growth_switch = "Running water slowly builds up its spillways"
+const loss_notice = "The saved hill couldn't be opened, so the first hill has taken its place."
 const rim = vec2(70, 31)
 const other_rim = vec2(30, 30)
 
@@ -126,4 +127,55 @@ test "a new hill replaces the saved one once that's confirmed, and not if it's c
   for label in ["New hill", "Cancel"] { sight.tab.click(label) }
   sight.reload_paused()
   expect totals(sight.tab) == shown and saved_text(sight.tab) == saved
+}
+
+fn open_with_save(text: Str) -> BrowserTab {
+  tab = open_blank_tab()
+  tab.store(:local, "hill", text)
+  tab.visit("/")
+  tab
+}
+
+test "a sound save is opened without a word" {
+  tab = open_with_save(json.encode(World(2).to_saved()))
+  expect totals(tab) != first_totals and tab.count(css("footer .alert")) == 0
+}
+
+type Damage = cut_off | empty | extra_drop | lost_spring | tall_lip | unknown_color
+
+fn damaged_save(damage: Damage) -> Text {
+  var saved = World(2).to_saved()
+  sound = json.encode(saved)
+  match damage {
+    :cut_off => return sound.first_bytes(sound.size / 2)
+    :empty => return ""
+    :unknown_color => return sound.replace(`"rose":0`, `"ruby":0`)
+    :extra_drop => saved.hill.water[300].gold += 1
+    :lost_spring => saved.springs[2].basin = 1000
+    :tall_lip => saved.hill.heights[900] += 96
+  }
+
+  json.encode(saved)
+}
+
+test "a damaged save gives way to the first hill, and the page says so" {
+  set_time_limit(4m)
+  tab = open_with_save(damaged_save(Damage.all[each(0..Damage.all.size)]))
+  wait(1m)
+  expect tab.is_visible(loss_notice) and totals(tab) == first_totals
+  tab.click("Dismiss")
+  expect not tab.is_visible(loss_notice)
+  tab.reload()
+  expect not tab.is_visible(loss_notice) and totals(tab) == first_totals
+}
+
+test "a damaged save is left alone until the tab has been seen" {
+  (tab, damaged) = (open_blank_tab(), damaged_save(:cut_off))
+  tab.store(:local, "hill", damaged)
+  tab.hide()
+  tab.visit("/")
+  wait(1m)
+  expect saved_text(tab) == damaged
+  tab.show()
+  expect tab.is_visible(loss_notice) and saved_world(tab).seed == 1
 }

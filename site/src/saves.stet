@@ -4,6 +4,9 @@ import ./world { SavedWorld, World }
 
 const hill_key = "hill"
 
+// Whether anything was saved when the page opened.
+pub var had_save = Storage.get(:local, hill_key) is not none
+
 // Returns none if there's no save, or if it can't be opened.
 pub fn load() -> World? {
   text = try Storage.get(:local, hill_key)

@@ -2,6 +2,7 @@
 import icons { Icon }
 import ./commands
 import ./hand { Tool }
+import ./notices { Notices }
 import ./play
 
 table hint(tool: Tool) -> Str {
@@ -12,6 +13,7 @@ table hint(tool: Tool) -> Str {
 
 pub view Toolbar() {
   <footer>
+    <Notices/>
     <p class="hint">{hint(play.hand.tool)}</p>
     <div class="panel row">
       <div class="segmented" role="group" aria-label="Tool">

@@ -36,7 +36,8 @@ const first_springs: List<(F32, F32, Dye)> = [
 ]
 
 // `first_rises` are the lips' rises when it was first seen, and the picture shows how far each has
-// moved since. `is_edited` is whether anyone has carved it or changed a spring.
+// moved since. `is_edited` is whether anyone has carved it or changed a spring. `is_restored` is
+// whether it came from a save.
 pub type World {
   pub readonly seed: Int,
   pub readonly terraces: Terraces,
@@ -45,6 +46,7 @@ pub type World {
   pub readonly first_rises: List<Int> = [],
   pub grows_crust: Bool = true,
   pub readonly is_edited: Bool = false,
+  pub readonly is_restored: Bool = false,
   crust: Crust,
 }
   // The picture has just the basins and lips that the water goes by.
@@ -117,6 +119,7 @@ pub fn World.restore(saved: SavedWorld) -> World? {
     first_rises,
     grows_crust,
     is_edited,
+    is_restored: true,
   }
 }
 

@@ -1,0 +1,14 @@
+// What the page has to say about the saving of the hill.
+import ./play
+import ./saves
+
+var tells_of_loss = saves.had_save and not play.world.is_restored
+
+pub view Notices() {
+  if @tells_of_loss {
+    <div class="alert warning" role="alert">
+      <span>"The saved hill couldn't be opened, so the first hill has taken its place."</span>
+      <button class="small" on.click={@tells_of_loss = false}>"Dismiss"</button>
+    </div>
+  }
+}
