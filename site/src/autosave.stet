@@ -1,19 +1,19 @@
-// When the hill is saved.
+// When the hill is saved, and what's done while it can't be.
+import router
 import ./play
 import ./saves
 
 pub var is_visible = Window.is_visible()
 
-// A tab that nobody has seen saves nothing, so it can't replace a damaged save without saying so.
+// A tool changes the hill only while it's held, so that's saved often, and as it's let go.
 task keep_saving {
-  run while @is_visible
-  restart on play.hand.is_at_work(), play.pace, play.world.grows_crust, play.world.seed
+  restart on @is_visible, play.hand.is_at_work(), play.pace, play.world.grows_crust, play.world.seed
 
-  // A tool changes the hill only while it's held, and the rest is saved when it's let go.
-  if not play.hand.is_at_work() { saves.save(play.world) }
+  if play.hand.is_at_work() { await sleep(1s) }
   loop {
+    // A tab that nobody has seen saves nothing, so it can't replace a damaged save unannounced.
+    if @is_visible or saves.status == :failing { saves.save(play.world) }
     await sleep(if play.hand.is_at_work() { 1s } else { 5s })
-    saves.save(play.world)
   }
 }
 
@@ -24,4 +24,10 @@ task save_on_hiding {
     @is_visible = Window.is_visible()
     if not @is_visible { saves.save(play.world) }
   }
+}
+
+task guard_the_hill {
+  run while saves.status != :saving and play.world.is_edited
+
+  await router.ask_before_leaving("Leave this hill? It isn't being saved.")
 }

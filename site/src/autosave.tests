@@ -1,7 +1,7 @@
 // These leave the page and come back, and look at what the browser has kept in between.
 import json
 import shading { Vec2, vec2 }
-import test_tabs { BrowserTab, css, open_blank_tab, wait }
+import test_tabs { BrowserTab, css, open_blank_tab, open_tab, wait }
 import ./sights { Sight, card_at, figures, open_paused, released, saved_text, saved_world }
 import ./world { World }
 
@@ -10,6 +10,10 @@ with test_tabs
 const first_totals: List<Int> = [5934, 417, 1329, 7680]
 const growth_switch = "Running water slowly builds up its spillways"
 const loss_notice = "The saved hill couldn't be opened, so the first hill has taken its place."
+
+const failure_notice =
+  "The hill isn't being saved. The browser's storage may be full or switched off."
+
 const rim = vec2(70, 31)
 const other_rim = vec2(30, 30)
 
@@ -178,4 +182,47 @@ test "a damaged save is left alone until the tab has been seen" {
   expect saved_text(tab) == damaged
   tab.show()
   expect tab.is_visible(loss_notice) and saved_world(tab).seed == 1
+}
+
+test "with the storage full, the page says so, and the browser asks only before an edited hill is left" {
+  set_time_limit(12m)
+  sight = open_paused()
+  sight.tab.set_storage_full(true)
+  sight.run_for(1s)
+  expect sight.tab.is_visible(failure_notice) and released(sight.tab) == 7712
+  sight.reload_paused()
+  expect sight.tab.browser_messages().is_empty()
+
+  sight.tap(rim)
+  sight.tab.reload()
+  expect sight.tab.browser_messages() == ["Leave site?"]
+}
+
+test "a notch that couldn't be saved is saved once there's room" {
+  set_time_limit(12m)
+  sight = open_paused()
+  sight.tab.set_storage_full(true)
+  expect not sight.tab.is_visible(failure_notice)
+  sight.tap(rim)
+  wait(2s)
+  expect sight.tab.is_visible(failure_notice) and saved_change(sight.tab, rim) == 0
+
+  sight.tab.set_storage_full(false)
+  sight.tab.press("p")
+  wait(10s)
+  expect not sight.tab.is_visible(failure_notice)
+  sight.reload_paused()
+  expect sight.tab.browser_messages().is_empty() and saved_change(sight.tab, rim) == -12
+}
+
+test "the page keeps trying to save while it's paused or hidden" {
+  tab = open_tab("/")
+  tab.set_storage_full(true)
+  for label in ["Pause", "Help", growth_switch, "Back to the hill"] { tab.click(label) }
+  if each(false, true) { tab.hide() }
+  wait(1m)
+  expect tab.is_visible(failure_notice) and saved_world(tab).grows_crust
+  tab.set_storage_full(false)
+  wait(10s)
+  expect not tab.is_visible(failure_notice) and not saved_world(tab).grows_crust
 }

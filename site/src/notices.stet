@@ -11,4 +11,9 @@ pub view Notices() {
       <button class="small" on.click={@tells_of_loss = false}>"Dismiss"</button>
     </div>
   }
+  if saves.status == :failing {
+    <p class="alert warning" role="alert">
+      "The hill isn't being saved. The browser's storage may be full or switched off."
+    </p>
+  }
 }

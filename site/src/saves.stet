@@ -4,6 +4,10 @@ import ./world { SavedWorld, World }
 
 const hill_key = "hill"
 
+pub type Status = saving | failing
+
+pub var status = Status.saving
+
 // Whether anything was saved when the page opened.
 pub var had_save = Storage.get(:local, hill_key) is not none
 
@@ -14,5 +18,6 @@ pub fn load() -> World? {
 }
 
 pub fn save(world: World) {
-  _ = Storage.set(:local, hill_key, json.encode(world.to_saved()))
+  is_saved = Storage.set(:local, hill_key, json.encode(world.to_saved()))
+  @status = if is_saved { :saving } else { :failing }
 }
