@@ -25,6 +25,9 @@ claim before World.new(seed) {
 
 claim never uses World.restore except [saves.load]
 
+// Only the function that gives way to a newer tab stores a hill.
+claim never uses Storage.set except [saves.write, saves.store_turn]
+
 // A GPU is `missing` only if the page has never had one.
 type GpuState = starting | running | missing | lost
 

@@ -3,6 +3,7 @@ import json
 import shading { Vec2, vec2 }
 import test_tabs { BrowserTab, css, open_blank_tab, open_tab, wait }
 import ./sights { Sight, card_at, figures, open_paused, released, saved_text, saved_world }
+import ./turns { Turn }
 import ./world { World }
 
 with test_tabs
@@ -13,6 +14,9 @@ const loss_notice = "The saved hill couldn't be opened, so the first hill has ta
 
 const failure_notice =
   "The hill isn't being saved. The browser's storage may be full or switched off."
+
+const older_notice =
+  "This hill is no longer saved, because the page has been opened in another tab."
 
 const rim = vec2(70, 31)
 const other_rim = vec2(30, 30)
@@ -225,4 +229,86 @@ test "the page keeps trying to save while it's paused or hidden" {
   tab.set_storage_full(false)
   wait(10s)
   expect not tab.is_visible(failure_notice) and not saved_world(tab).grows_crust
+}
+
+test "of two tabs, the newer does the saving, and the older plays on and says so" {
+  set_time_limit(12m)
+  older = open_paused()
+  older.tap(rim)
+  wait(2s)
+  notched = card_at(older, rim)
+  expect not older.tab.is_visible(older_notice)
+
+  newer = open_paused()
+  expect card_at(newer, rim) == notched
+  newer.tab.click("Raise")
+  newer.tap(other_rim)
+  newer.run_for(1s)
+  shown = totals(newer.tab)
+  expect older.tab.is_visible(older_notice) and not newer.tab.is_visible(older_notice)
+
+  newer.tab.hide()
+  older.run_for(30s)
+  expect released(older.tab) == 7680 + 30 * 32
+  newer.tab.close()
+  expect older.tab.browser_messages().is_empty()
+  older.reload_paused()
+  expect older.tab.browser_messages() == ["Leave site?"]
+  older.tab.close()
+
+  tab = open_paused().tab
+  expect totals(tab) == shown
+  expect saved_change(tab, rim) == -12 and saved_change(tab, other_rim) == 12
+}
+
+// Gives a tab a hill of its own, and returns that hill's totals.
+fn start_anew(tab: BrowserTab) -> List<Int> {
+  for label in ["New hill", "Start anew"] { tab.click(label) }
+  totals(tab)
+}
+
+test "an older tab never saves again, though the newer one has closed" {
+  set_time_limit(4m)
+  (older, newer) = (open_tab("/"), open_tab("/"))
+  kept = start_anew(newer)
+  newer.close()
+  expect start_anew(older) != kept
+  wait(1m)
+  older.reload()
+  expect older.browser_messages().is_empty()
+  expect totals(older) == kept and not older.is_visible(older_notice)
+}
+
+test "a tab that didn't hear a newer one open still leaves its hill alone" {
+  tab = open_tab("/")
+  newer = Turn { opened_at: Clock.now().ms() + 60_000, lot: 0 }
+  tab.store(:local, "turn", json.encode(newer), is_heard: false)
+  tab.store(:local, "hill", "the newer tab's hill", is_heard: false)
+  tab.hide()
+  expect saved_text(tab) == "the newer tab's hill" and tab.is_visible(older_notice)
+}
+
+test "of tabs that were opened while the storage was full, the last does the saving" {
+  set_time_limit(4m)
+  var tabs: List<BrowserTab> = [open_tab("/")], kept = List<Int>()
+  tabs[0].set_storage_full(true)
+  for _ in 0..3 {
+    wait(2s)
+    tabs.push(open_tab("/"))
+    kept = start_anew(tabs[tabs.size - 1])
+  }
+
+  tabs[0].set_storage_full(false)
+  wait(10s)
+  expect tabs.map(tab => tab.is_visible(older_notice)) == [true, true, true, false]
+  for tab in reverse tabs { tab.close() }
+  expect totals(open_tab("/")) == kept
+}
+
+test "a turn that's damaged, or from a clock that was far ahead, doesn't stop the saving" {
+  tab = open_blank_tab()
+  ahead = Turn { opened_at: each(Clock.now().ms() * 2, Int.max_value()), lot: 0 }
+  tab.store(:local, "turn", json.encode(ahead).first_bytes(each(9, 99)))
+  tab.visit("/")
+  expect tab.count(css("footer .alert")) == 0 and saved_world(tab).seed == 1
 }

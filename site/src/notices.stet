@@ -15,5 +15,9 @@ pub view Notices() {
     <p class="alert warning" role="alert">
       "The hill isn't being saved. The browser's storage may be full or switched off."
     </p>
+  } else if saves.status == :superseded {
+    <p class="alert warning" role="alert">
+      "This hill is no longer saved, because the page has been opened in another tab."
+    </p>
   }
 }
