@@ -56,3 +56,99 @@ test "a tap on a phone's hint carves nothing" {
   tab.finger_up()
   expect changes(tab) == []
 }
+
+type Device = mouse | finger | keys
+
+// `aim` is where the crosshair is, in a window of 800 by 400.
+type Pointer { tab: BrowserTab, device: Device, aim: (F64, F64) = (400.0, 200.0) }
+
+fn Pointer.press_at(edit self, x: F64, y: F64) {
+  if @device == :finger { return @tab.finger_down(css("canvas"), x, y) }
+  @move_to(x, y)
+  if @device == :mouse { @tab.pointer_down() } else { @tab.key_down("space") }
+}
+
+fn Pointer.move_to(edit self, x: F64, y: F64) {
+  match @device {
+    :mouse => @tab.point_at(css("canvas"), x, y)
+    :finger => @tab.finger_move(css("canvas"), x, y)
+    :keys => {
+      while (x - @aim.0).abs() > 4.0 {
+        @tab.press_in(css("canvas"), if x < @aim.0 { "shift+left" } else { "shift+right" })
+        @aim.0 += if x < @aim.0 { -8.0 } else { 8.0 }
+      }
+
+      while (y - @aim.1).abs() > 4.0 {
+        @tab.press_in(css("canvas"), if y < @aim.1 { "shift+up" } else { "shift+down" })
+        @aim.1 += if y < @aim.1 { -8.0 } else { 8.0 }
+      }
+    }
+  }
+}
+
+fn Pointer.lift(self) {
+  match @device {
+    :mouse => @tab.pointer_up()
+    :finger => @tab.finger_up()
+    :keys => @tab.key_up("space")
+  }
+}
+
+test "no pointer changes the hill from any panel, though it's held and then dragged off" {
+  set_time_limit(12m)
+  (device, tab) = (each(Device.mouse, :finger, :keys), open_zoomed(800, 400))
+  var pointer = Pointer { tab, device }
+
+  // This brings up a notice and the card.
+  tab.set_storage_full(true)
+  tab.press("3")
+  pointer.press_at(392.0, 160.0)
+  pointer.lift()
+  wait(5s)
+
+  // The mouse and a finger stop at the others, and never reach the canvas.
+  var panels: List<Text> = [".totals", ".pool", ".hint"]
+  if device == :keys {
+    panels += [".alert", "footer .panel", `[aria-label="Zoom in"]`]
+  }
+
+  for turn, panel in panels {
+    tab.press(if turn % 2 == 0 { "1" } else { "2" })
+    box = tab.bounding_box(css(panel))
+    (x, y) = (box.x + box.width / 2.0, box.y + min(box.height / 2.0, 30.0))
+    pointer.press_at(x, y)
+    pointer.lift()
+    pointer.press_at(x, y)
+    wait(1s)
+    pointer.move_to(x, if y < 200.0 { 200.0 } else { 232.0 })
+    wait(1s)
+    pointer.lift()
+  }
+
+  tab.set_storage_full(false)
+  wait(5s)
+  expect changes(tab) == []
+
+  // A drag that begins on the hill still carves, even where it passes under a panel.
+  pointer.press_at(120.0, 224.0)
+  pointer.move_to(120.0, 40.0)
+  pointer.lift()
+  expect changes(tab).size > 4
+}
+
+test "the card stays up while the mouse rests on it or clicks it" {
+  set_time_limit(12m)
+  tab = open_zoomed(800, 400)
+  tab.point_at(css("canvas"), 700.0, 40.0)
+  box = tab.bounding_box(css(".pool"))
+  expect box.x < 700.0 < box.x + box.width and box.y < 40.0 < box.y + box.height
+  always(
+    () => tab.count(css(".pool")) == 1,
+    () => {
+      tab.press("p")
+      wait(2s)
+      click_at(tab, 701.0, 41.0)
+      wait(1s)
+    },
+  )
+}
