@@ -28,7 +28,7 @@ main > footer {
 main > footer .panel { --gap: 0.25rem; justify-content: center; pointer-events: auto; }
 main > footer .segmented { background: #ffffff12; }
 main > footer button[aria-pressed="true"] { color: #1a1633; background: #ffe9d6; }
-main > footer .alert { align-items: center; margin: 0 0.75rem; font-size: 0.85rem; pointer-events: auto; }
+main > footer .alert { align-items: center; margin: 0 0.75rem; padding: 0.35rem 0.7rem; font-size: 0.82rem; pointer-events: auto; }
 .hint { margin: 0 3.5rem; padding: 0.1rem 0.7rem; border-radius: 0.7rem; font-size: 0.82rem; text-align: center; color: #c9cdea; background: #11162ccc; }
 
 .totals, .pool { position: fixed; top: 0.75rem; width: 13.5rem; padding: 0.7rem 0.9rem; font-size: 0.85rem; pointer-events: none; }

@@ -7,8 +7,11 @@ import widgets/tooltips
 import ./autosave
 import ./camera
 import ./commands
+import ./controls { Controls }
 import ./crosshair { Crosshair }
+import ./hand { Hand }
 import ./help { Help }
+import ./panels
 import ./play
 import ./readouts { PoolCard, Totals }
 import ./saves
@@ -24,6 +27,14 @@ claim before World.new(seed) {
 }
 
 claim never uses World.restore except [saves.load]
+
+// Every press is made by way of the test for panels.
+claim never uses Hand.press except [Controls.press]
+claim before Controls.press(_, event, _, is_on_panel) {
+  any panels.cover(x, y) returned covers {
+    identical((x, y), (event.x, event.y)) and covers == is_on_panel
+  }
+}
 
 // Only the function that gives way to a newer tab stores a hill.
 claim never uses Storage.set except [saves.write, saves.store_turn]
@@ -92,7 +103,7 @@ view Page() {
     <Totals/>
     if play.sounding is some(pool) { <PoolCard pool={pool}/> }
     <Toolbar/>
-    <div class="wide-only">
+    <div class="zoom wide-only">
       <buttons.Buttons
         can_zoom_in={@scale < camera.closest}
         can_zoom_out={@scale > 1.0}

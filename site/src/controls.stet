@@ -40,13 +40,18 @@ pub fn Controls.pass_time(edit self, seconds: F64, edit world: World) {
 }
 
 // A second finger, or any button but the main one, moves the view whatever the tool is.
-pub fn Controls.press(edit self, event: PointerEvent, world: World) {
+pub fn Controls.press(edit self, event: PointerEvent, world: World, is_on_panel: Bool = false) {
+  // A press on a panel takes hold of no rim and no spring.
+  claim if is_on_panel { not @hand.is_at_work() }
+
   @pointers.press(event)
-  if event.button == 0 and @pointers.count() == 1 {
+  if event.button != 0 or @pointers.count() != 1 {
+    @hand.start_panning()
+  } else if is_on_panel and @hand.tool != :look {
+    @hand.let_go(world)
+  } else {
     @spot = (event.x, event.y)
     @hand.press(@camera.point_under(event.x, event.y), world)
-  } else {
-    @hand.start_panning()
   }
 }
 

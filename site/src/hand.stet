@@ -33,11 +33,17 @@ pub type Hand {
 }
   // Look never takes hold of a rim or a spring.
   claim if @tool == :look { @lip is none and @grip is :empty | :panning }
+  // Only a press takes hold of anything, however long the hand is held and wherever it goes.
+  claim every pub method except [press] { old @is_at_work() or not @is_at_work() }
 
 pub fn Hand.new() -> Hand { Hand {} }
 
 // Whether it has hold of a rim or a spring. No other hand changes the world.
-pub fn Hand.is_at_work(self) -> Bool { @grip is :poised | :carving | :carrying(_) }
+pub fn Hand.is_at_work(self) -> Bool {
+  claim result == (@grip is not :empty | :panning)
+
+  @grip is :poised | :carving | :carrying(_)
+}
 
 // Whether its lips and its spring are ones that this world has.
 pub fn Hand.fits(self, world: World) -> Bool {
@@ -156,7 +162,7 @@ pub fn Hand.start_panning(edit self) { (@grip, @lip) = (:panning, none) }
 
 pub fn Hand.leave(edit self) { self = Hand { tool: @tool } }
 
-fn Hand.let_go(edit self, world: World) {
+pub fn Hand.let_go(edit self, world: World) {
   @grip = :empty
   if @position is some(point) { @hover(point, world) }
 }

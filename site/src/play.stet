@@ -4,6 +4,7 @@ import graphics
 import extra/gestures { Motion }
 import ./controls { Controls }
 import ./hand { Tool }
+import ./panels
 import ./picture/looks { Looks }
 import ./picture/scene
 import ./saves
@@ -71,7 +72,11 @@ pub fn zoom_by(scale: F64) {
 
 pub fn choose(tool: Tool) { @controls.hand.choose(tool, @world) }
 pub fn turn_wheel(event: PointerEvent) { @controls.turn_wheel(event, @world) }
-pub fn press(event: PointerEvent) { @controls.press(event, @world) }
+
+pub fn press(event: PointerEvent) {
+  @controls.press(event, @world, is_on_panel: panels.cover(event.x, event.y))
+}
+
 pub fn move(event: PointerEvent) { @controls.move(event, edit @world) }
 pub fn lift(event: PointerEvent) { @controls.lift(event, edit @world) }
 pub fn cancel(event: PointerEvent) { @controls.cancel(event) }
