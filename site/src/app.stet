@@ -30,6 +30,7 @@ claim never uses World.restore except [saves.load]
 
 // Every press is made by way of the test for panels.
 claim never uses Hand.press except [Controls.press]
+
 claim before Controls.press(_, event, _, is_on_panel) {
   any panels.cover(x, y) returned covers {
     identical((x, y), (event.x, event.y)) and covers == is_on_panel

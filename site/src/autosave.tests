@@ -157,7 +157,7 @@ fn damaged_save(damage: Damage) -> Text {
   match damage {
     :cut_off => return sound.first_bytes(sound.size / 2)
     :empty => return ""
-    :unknown_color => return sound.replace(`"rose":0`, `"ruby":0`)
+    :unknown_color => return sound.replace(`"rose"`, `"ruby"`)
     :extra_drop => saved.hill.water[300].gold += 1
     :lost_spring => saved.springs[2].basin = 1000
     :tall_lip => saved.hill.heights[900] += 96

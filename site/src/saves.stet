@@ -23,7 +23,7 @@ live other_tabs = storage.watch(turn_key, on.outside_change: look_for_newer_tab(
 // Returns none if there's no save, or if it can't be opened.
 pub fn load() -> World? {
   text = try Storage.get(:local, hill_key)
-  World.restore(json.decode_saved<SavedWorld>(text) catch _ { return none })
+  World.restore(try json.try_decode<SavedWorld>(text))
 }
 
 pub fn save(world: World) {

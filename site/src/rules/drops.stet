@@ -14,6 +14,15 @@ pub table Dye | label: Str {
 // How many drops there are of each color.
 pub data Drops { turquoise: Size = 0, gold: Size = 0, rose: Size = 0, indigo: Size = 0 }
 
+// A save has thousands of these, so it leaves out their names.
+pub Drops is StandIn {
+  fn stand_in(self) -> (Size, Size, Size, Size) { (@turquoise, @gold, @rose, @indigo) }
+
+  fn from_stand_in(take counts: (Size, Size, Size, Size)) -> Drops? {
+    Drops { turquoise: counts.0, gold: counts.1, rose: counts.2, indigo: counts.3 }
+  }
+}
+
 pub fn Drops.count(self, dye: Dye) -> Size {
   claim result == [@turquoise, @gold, @rose, @indigo][Int(dye)]
 
