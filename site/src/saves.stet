@@ -51,6 +51,8 @@ fn look_for_newer_tab() {
 
 // If the turn can't be stored now, each save tries again.
 fn take_turn() -> Turn {
+  claim last latest_turn returned latest and (if latest is some(found) { found.yields_to(result) })
+
   next = Turn.after(latest_turn(), Clock.now().ms(), Random.below(1 << 30))
   _ = store_turn(next)
   next
