@@ -5,14 +5,14 @@ import ./stone { Lip, Stone }
 
 const basin_count = 7
 
-type Basin = Size where it < basin_count
-type Height = Int where 1 <= it <= 12
-type Change = Int where -12 <= it <= 12
-data Gap { upper: Basin, lower: Basin, rise: Height }
-type Step = release(Basin, Dye, Height) | carve(u8, Change) | wait(Height)
+pub type Basin = Size where it < basin_count
+pub type Height = Int where 1 <= it <= 12
+pub type Change = Int where -12 <= it <= 12
+pub data Gap { upper: Basin, lower: Basin, rise: Height }
+pub type Step = release(Basin, Dye, Height) | carve(u8, Change) | wait(Height)
 
 // A gap from a basin to itself stands for one that leads off the hill.
-fn build(floors: [Height], gaps: [Gap]) -> Hill {
+pub fn build(floors: [Height], gaps: [Gap]) -> Hill {
   var stone = Stone(List.filled_by(basin_count, basin => Int(floors.get(basin) else 1)))
   for gap in gaps {
     lower: Size? = if gap.lower == gap.upper { none } else { gap.lower }
@@ -24,7 +24,7 @@ fn build(floors: [Height], gaps: [Gap]) -> Hill {
   Hill(stone)
 }
 
-fn play(edit hill: Hill, steps: [Step]) {
+pub fn play(edit hill: Hill, steps: [Step]) {
   for step in steps {
     match step {
       :release(basin, dye, count) => for _ in 0..count { hill.release(basin, dye) }
