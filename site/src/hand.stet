@@ -1,6 +1,8 @@
 // What the pointer does to the world. Positions are in the picture's units.
 import shading { Vec2 }
 import ./rules/census { Sounding }
+import ./rules/previews { Stroke }
+import ./rules/stone { tallest_rim }
 import ./world { World }
 
 // A stroke is more than the rises of two new lips differ by, so one nearly always turns a stream.
@@ -52,7 +54,12 @@ pub fn Hand.fits(self, world: World) -> Bool {
   not (@grip is :carrying(spring) and spring >= world.springs.size)
 }
 
-// The pool under the pointer. It's hidden while the view moves, when it would only flicker.
+// The basin under the pointer. It's hidden while the view moves, when it would only flicker.
+pub fn Hand.basin(self, world: World) -> Size? {
+  if @grip == :panning { none } else { world.terraces.basin_at(try @position) }
+}
+
+// The pool under the pointer.
 pub fn Hand.sound(self, world: World) -> Sounding? {
   // Whatever the tool, it's the pool of the basin that's seen there.
   claim if @grip != :panning
@@ -63,8 +70,16 @@ pub fn Hand.sound(self, world: World) -> Sounding? {
     result is none
   }
 
-  if @grip == :panning { return none }
-  Sounding(world.hill, try world.terraces.basin_at(try @position))
+  Sounding(world.hill, try @basin(world))
+}
+
+// What the tool would do next, held or not. It's none if that would move no lip.
+pub fn Hand.next_stroke(self, world: World) -> Stroke? {
+  require @fits(world)
+
+  lip = try @lip
+  limit = if @tool.stroke < 0 { 1 } else { tallest_rim }
+  if world.hill.stone.rise(lip) == limit { none } else { Stroke { lip, change: @tool.stroke } }
 }
 
 // What one event may do to the world. No hand ever moves a drop, or makes a change that the page
