@@ -5,12 +5,13 @@ import widgets/shortcuts { Command }
 import ./hand { Tool }
 import ./play
 
-pub type Action = choose(Tool) | pause | hurry | new_hill | help
+pub type Action = choose(Tool) | streams | pause | hurry | new_hill | help
 
 pub const all: List<Command<Action>> = [
   Command { id: Action.choose(:notch), label: "Notch rims", keys: "1" },
   Command { id: Action.choose(:raise), label: "Raise rims", keys: "2" },
   Command { id: Action.choose(:look), label: "Look around", keys: "3" },
+  Command { id: Action.streams, label: "Show or hide the streams", keys: "s" },
   Command { id: Action.pause, label: "Pause or go on", keys: "p" },
   Command { id: Action.hurry, label: "Fast forward", keys: "f" },
   Command { id: Action.new_hill, label: "Start a new hill", keys: "n" },
@@ -23,6 +24,7 @@ var listener = shortcuts.Listener()
 pub fn run(chosen: Action) {
   match chosen {
     :choose(tool) => play.choose(tool)
+    :streams => play.toggle_streams()
     :pause => play.toggle_pace(:paused)
     :hurry => play.toggle_pace(:fast)
     :new_hill => ask_for_new_hill()

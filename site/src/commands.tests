@@ -28,7 +28,9 @@ test "the help opens and closes, and its switch is remembered" {
 test "each key presses its own button" {
   tab = open_tab("/")
   tab.click("Raise")
-  for (key, label) in [("3", "Look"), ("1", "Notch"), ("p", "Pause"), ("f", "Fast forward")] {
+  for (key, label) in [
+    ("3", "Look"), ("1", "Notch"), ("s", "Streams"), ("p", "Pause"), ("f", "Fast forward"),
+  ] {
     expect tab.attribute(label, "aria-pressed") == "false"
     tab.press(key)
     expect tab.attribute(label, "aria-pressed") == "true"

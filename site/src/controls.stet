@@ -9,7 +9,7 @@ pub type Controls {
   pub readonly camera: Camera,
   pub hand: Hand,
   pointers: gestures.Pointers,
-  spot: (F64, F64)? = none,
+  pub readonly spot: (F64, F64)? = none,
 }
 
 pub fn Controls.new() -> Controls {

@@ -4,6 +4,7 @@ import graphics
 import extra/gestures { Motion }
 import ./controls { Controls }
 import ./hand { Tool }
+import ./outlook { Outlook }
 import ./panels
 import ./picture/looks { Looks }
 import ./picture/scene
@@ -18,12 +19,17 @@ pub table Pace | speed: F64 {
 
 pub var pace = Pace.usual
 pub var world = saves.load() else World(1)
+pub var shows_streams = false
 pub live camera = @controls.camera
 pub live hand = @controls.hand
 pub live sounding = @hand.sound(@world)
+pub live outlook = Outlook(@world, @hand, @shows_streams, @can_press)
 
 var looks = Looks(@world)
 var controls = Controls()
+
+// Whether a press would reach a rim. That takes a pointer that's here, and not on a panel.
+var can_press = false
 
 // The part of a tick that has passed since the last whole one.
 var unspent = 0.0
@@ -32,6 +38,8 @@ var unspent = 0.0
 pub fn toggle_pace(chosen: Pace) {
   @pace = if @pace == chosen { :usual } else { chosen }
 }
+
+pub fn toggle_streams() { @shows_streams = not @shows_streams }
 
 pub fn set_crust(grows: Bool) { @world.grows_crust = grows }
 
@@ -54,6 +62,10 @@ pub fn pass_time(seconds: F64) {
   @looks.follow(@world, F32(seconds))
   @looks.aim_at(@hand.lip)
   @looks.ringed = @sounding?.outlet
+
+  // A panel can appear under a pointer that's still.
+  look_for_panel()
+  @looks.show_routes(@outlook, @world.terraces)
 }
 
 pub fn draw(canvas: HTMLCanvasElement) {
@@ -77,7 +89,15 @@ pub fn press(event: PointerEvent) {
   @controls.press(event, @world, is_on_panel: panels.cover(event.x, event.y))
 }
 
-pub fn move(event: PointerEvent) { @controls.move(event, edit @world) }
+pub fn move(event: PointerEvent) {
+  @controls.move(event, edit @world)
+  look_for_panel()
+}
+
 pub fn lift(event: PointerEvent) { @controls.lift(event, edit @world) }
 pub fn cancel(event: PointerEvent) { @controls.cancel(event) }
 pub fn leave(event: PointerEvent) { @controls.leave(event) }
+
+fn look_for_panel() {
+  @can_press = @hand.lip is not none and @controls.spot is some((x, y)) and not panels.cover(x, y)
+}

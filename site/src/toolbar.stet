@@ -28,6 +28,13 @@ pub view Toolbar() {
           </button>
         }
       </div>
+      <IconButton
+        label="Streams"
+        aria-pressed={play.shows_streams}
+        on.click={commands.run(:streams)}
+      >
+        <Icon name={icons.route}/>
+      </IconButton>
       <IconButton label="Pause" aria-pressed={play.pace == :paused} on.click={commands.run(:pause)}>
         <Icon name={icons.pause}/>
       </IconButton>

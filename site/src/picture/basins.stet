@@ -1,8 +1,10 @@
 // Paints one basin: its shadow, its wall, its rim, its floor and its water.
 import shading {
-  Quad, Rgb, Rgba, Vec2, abs, black, exp, mix, saturate, smoothstep, sqrt, vec2, white,
+  Quad, Rgb, Rgba, Vec2, abs, black, exp, floor, fract, mix, modulo, saturate, smoothstep, sqrt,
+  vec2, white,
 }
 import ../bowl { Bowl }
+import ./lanes { Lanes, edging }
 import ./paint { cover, inside, ivory, shadow }
 import ./rims { Rim, Spillway }
 
@@ -13,7 +15,8 @@ const rim_width: F32 = 0.075
 const covering_depth: F32 = 16
 
 // `depth` is in drops, `hue` is a place on the wheel of tints, and `freshness` is 1 while drops run
-// in. The lips in its front rim are those from `first_lip` up to `end_lip`.
+// in. The lips in its front rim are those from `first_lip` up to `end_lip`. `hatching` has
+// the routes that would make it part of a lake.
 pub data Basin {
   bowl: Bowl,
   first_lip: u16,
@@ -22,6 +25,7 @@ pub data Basin {
   freshness: F32 = 0,
   hue: Vec2 = Vec2.zero(),
   tint: Rgb = black,
+  hatching: Lanes = Lanes {},
 }
 
 // One pixel of a basin, with how far it's outside the crest of the rim and the foot of the wall.
@@ -43,10 +47,17 @@ pub fn Basin.quad(self) -> Quad {
   Quad.rectangle(vec2(@bowl.center.x, (top + bottom) / 2), size, 0)
 }
 
-// The color is premultiplied.
-pub fn Basin.color_at(self, lips: [Spillway], point: Vec2, pixel_size: F32, time: F32) -> Rgba? {
+// The color is premultiplied. `strand` is the width of a route's line.
+pub fn Basin.color_at(
+  self,
+  lips: [Spillway],
+  point: Vec2,
+  pixel_size: F32,
+  strand: F32,
+  time: F32,
+) -> Rgba? {
   spot = try @spot_at(lips, point, pixel_size)
-  color = marked(@watered(@stone_at(spot), spot, time), spot)
+  color = marked(@hatched(@watered(@stone_at(spot), spot, time), spot, strand), spot)
   shade = smoothstep(shadow_reach, -0.1, spot.past_foot) * spot.in_front * (1 - spot.rim.lake.a)
   (shadow.opaque() * shade * 0.65).mix(color.opaque(), inside(spot.past_foot, pixel_size))
 }
@@ -105,6 +116,17 @@ fn Basin.wetness(self, point: Vec2, pixel_size: F32) -> F32 {
   unscaled = @bowl.heart() + (point - @bowl.heart()) / scale
   shape = Bowl { ..@bowl, stretch: mix(0.5, @bowl.stretch, scale.powi(4)) }
   inside(shape.outside(unscaled, @bowl.radius.y * @bowl.bulge(unscaled.x)) * scale, pixel_size)
+}
+
+// A route's lake has slanting lines across it. Where routes share one, their inks take turns.
+fn Basin.hatched(self, color: Rgb, spot: Spot, strand: F32) -> Rgb {
+  if @hatching.bits == 0 { return color }
+  spacing = 2.8 * strand
+  slant = spot.point.dot(vec2(0.7071, 0.7071)) / spacing
+  off_line = abs(fract(slant) - 0.5) * spacing - 0.2 * strand
+  ink = @hatching.ink_at(modulo(floor(slant), @hatching.count()) + 0.5)
+  lined = color.mix(edging, 0.75).mix(ink, inside(off_line, spot.size))
+  color.mix(lined, max(spot.in_pool, spot.rim.lake.a) * inside(off_line - 0.4 * strand, spot.size))
 }
 
 // The lip that a tool is on has a white line along it, with dark edges.

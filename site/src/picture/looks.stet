@@ -1,14 +1,20 @@
 // How each basin and lip looks now. The world moves in whole drops, and these glide after it.
 import shading { exp, mix }
+import ../outlook { Outlook }
+import ../terraces { Terraces }
 import ../world { World }
 import ./basins { Basin }
+import ./bends { Bend }
+import ./courses { Courses }
+import ./lanes { Lanes }
 import ./rims { Spillway }
 import ./tints
 
-// `ringed` is the outlet of the pool under the pointer.
+// `bends` make up the lines of routes, and `ringed` is the outlet of the pool under the pointer.
 pub type Looks {
   pub readonly basins: List<Basin>,
   pub readonly spillways: List<Spillway>,
+  pub readonly bends: List<Bend> = [],
   pub ringed: Size? = none,
   aimed: Size? = none,
 }
@@ -42,6 +48,14 @@ pub fn Looks.aim_at(edit self, lip: Size?) {
   if @aimed is some(id) { @spillways[id].aim = 0 }
   if lip is some(id) { @spillways[id].aim = 1 }
   @aimed = lip
+}
+
+// Routes don't glide, since one that lagged would be untrue.
+pub fn Looks.show_routes(edit self, outlook: Outlook, terraces: Terraces) {
+  shown = Courses(outlook)
+  @bends = shown.bends(terraces)
+  for edit basin in @basins { basin.hatching = Lanes {} }
+  for id, hatching in shown.lakes { @basins[id].hatching = hatching }
 }
 
 fn Looks.follow_basins(edit self, world: World, ease: F32) {

@@ -2,7 +2,7 @@
 import browser
 import gpu
 import graphics { Frame, RenderPass }
-import shading { Camera2d, Quad, Vec2, abs, black, saturate, smoothstep, white }
+import shading { Camera2d, Quad, Vec2, abs, black, clamp, saturate, smoothstep, white }
 import ../world { World, ticks_per_second }
 import ./backdrop
 import ./droplets { Droplet }
@@ -25,26 +25,37 @@ pub fn draw(
   time = (F32(world.hill.ticks % (3600 * ticks_per_second)) + part_tick) / ticks_per_second
   frame = Frame.new(canvas)
   pixel_size = camera.size.y / F32(frame.height)
+  strand = strand_for(camera.size.y / F32(max(canvas.client_height, 1)))
   (land, shore) = (world.terraces.land, world.terraces.shore)
   frame.render_to_screen(black, (edit pass) => {
     pass.camera = camera
     pass.fill(pixel => backdrop.color_at(land, shore, pixel.position_2d(), pixel_size, time))
     draw_plumes(edit pass, world, looks, time)
-    draw_terraces(edit pass, looks, pixel_size, time)
+    draw_terraces(edit pass, looks, pixel_size, strand, time)
     draw_glow(edit pass, looks)
     draw_falls(edit pass, world, pixel_size, part_tick)
+    draw_routes(edit pass, looks, pixel_size, strand)
     draw_springs(edit pass, world, pixel_size, time)
     if looks.ringed is some(lip) { draw_ring(edit pass, world.terraces.spout(lip), pixel_size) }
   })
 }
 
-fn draw_terraces(edit pass: RenderPass, looks: Looks, pixel_size: F32, time: F32) {
+// A route's line is a few CSS pixels wide from any distance, and somewhat wider from close by.
+pub fn strand_for(css_pixel: F32) -> F32 { clamp(0.12, 2.4 * css_pixel, 5 * css_pixel) }
+
+fn draw_terraces(edit pass: RenderPass, looks: Looks, pixel_size: F32, strand: F32, time: F32) {
   spillways = gpu.Buffer.of(looks.spillways)
   pass.draw_quads(
     gpu.Buffer.of(looks.basins.reversed()),
     :premultiplied,
     basin => basin.quad(),
-    (pixel, basin) => basin.color_at(spillways.items(), pixel.position_2d(), pixel_size, time),
+    (pixel, basin) => basin.color_at(
+      spillways.items(),
+      pixel.position_2d(),
+      pixel_size,
+      strand,
+      time,
+    ),
   )
 }
 
@@ -106,6 +117,22 @@ fn draw_falls(edit pass: RenderPass, world: World, pixel_size: F32, part_tick: F
     :alpha,
     droplet => droplet.quad(),
     (pixel, droplet) => droplet.color_at(pixel.position_2d(), pixel_size),
+  )
+}
+
+fn draw_routes(edit pass: RenderPass, looks: Looks, pixel_size: F32, strand: F32) {
+  bends = gpu.Buffer.of(looks.bends)
+  pass.draw_quads(
+    bends,
+    :alpha,
+    bend => bend.quad(strand),
+    (pixel, bend) => bend.edge_at(pixel.position_2d(), strand, pixel_size),
+  )
+  pass.draw_quads(
+    bends,
+    :alpha,
+    bend => bend.quad(strand),
+    (pixel, bend) => bend.ink_at(pixel.position_2d(), strand, pixel_size),
   )
 }
 
