@@ -43,6 +43,14 @@ main > footer .alert { align-items: center; margin: 0 0.75rem; padding: 0.35rem 
 /* The last line is the sum of those above it. */
 .totals dl > :last-child { margin-top: 0.2rem; padding-top: 0.2rem; border-top: 1px solid #ffffff50; }
 
+/* None of these may wrap, or a preview would change the card's size. */
+.pool :is(h3, dd) { white-space: nowrap; }
+.pool h3 { margin: 0 0 0.15rem; font-size: 0.76rem; font-weight: 600; line-height: 1.35; color: #c9cdea; }
+.pool :is(.route, .rim):not(:first-child) { margin-top: 0.5rem; padding-top: 0.4rem; border-top: 1px solid #ffffff28; }
+.pool dl > div { height: 1.45em; line-height: 1.45; }
+.pool .changed { color: #ffd9a8; }
+.stain dt { padding-left: 0.5em; }
+
 .dye dt::before { content: ""; display: inline-block; width: 0.6em; height: 0.6em; margin-right: 0.5em; border-radius: 50%; background: var(--dye); }
 .dye-turquoise { --dye: #22d3cc; }
 .dye-gold { --dye: #ffc83a; }

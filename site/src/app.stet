@@ -102,7 +102,9 @@ view Page() {
       on.wheel.prevent={play.turn_wheel(event)}
     ></canvas>
     <Totals/>
-    if play.sounding is some(pool) { <PoolCard pool={pool}/> }
+    if play.sounding is not none or play.hand.lip is not none {
+      <PoolCard pool={play.sounding} outlook={play.outlook}/>
+    }
     <Toolbar/>
     <div class="zoom wide-only">
       <buttons.Buttons

@@ -37,8 +37,8 @@ test "the card describes the lake under the pointer, and goes when it's over the
   sight.tab.click("Look")
   sight.point_at(first.terraces.bowls[lake.basins[0]].heart())
   expect sight.tab.texts(css(".pool h2")) == ["A lake of {lake.basins.size} basins"]
-  expect sight.tab.texts(css(".pool dt")) == dyes.map(dye => "{dye.label}")
-  expect figures(sight.tab, ".pool") == dyes.map(dye => Int(lake.water.count(dye)))
+  expect sight.tab.texts(css(".pool .water dt")) == dyes.map(dye => "{dye.label}")
+  expect figures(sight.tab, ".pool .water") == dyes.map(dye => Int(lake.water.count(dye)))
 
   // The outlet's ring is white, and seven pixels in radius.
   sight.draw()
