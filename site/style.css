@@ -7,6 +7,7 @@ canvas { position: fixed; inset: 0; width: 100%; height: 100%; touch-action: non
 main > .alert { position: fixed; top: 45%; left: 50%; translate: -50% -50%; }
 canvas.carves { cursor: crosshair; }
 canvas.holds { cursor: grabbing; }
+dialog h2:focus { outline: none; }
 .crosshair { position: fixed; display: grid; translate: -50% -50%; font-size: 1.5rem; color: #fff; filter: drop-shadow(0 0 1px #000) drop-shadow(0 0 1px #000); pointer-events: none; }
 
 .panel {
@@ -47,9 +48,9 @@ main > footer .alert { align-items: center; margin: 0 0.75rem; padding: 0.35rem 
 .pool :is(h3, dd) { white-space: nowrap; }
 .pool h3 { margin: 0 0 0.15rem; font-size: 0.76rem; font-weight: 600; line-height: 1.35; color: #c9cdea; }
 .pool :is(.route, .rim):not(:first-child) { margin-top: 0.5rem; padding-top: 0.4rem; border-top: 1px solid #ffffff28; }
-.pool dl > div { height: 1.45em; line-height: 1.45; }
+.pool dl > div { height: 1lh; column-gap: 0.3em; }
 .pool .changed { color: #ffd9a8; }
-.stain dt { padding-left: 0.5em; }
+.stain .dye dt { padding-left: 0.5em; }
 
 .dye dt::before { content: ""; display: inline-block; width: 0.6em; height: 0.6em; margin-right: 0.5em; border-radius: 50%; background: var(--dye); }
 .dye-turquoise { --dye: #22d3cc; }
@@ -57,8 +58,27 @@ main > footer .alert { align-items: center; margin: 0 0.75rem; padding: 0.35rem 
 .dye-rose { --dye: #ff5f8f; }
 .dye-indigo { --dye: #6672ff; }
 
+/* In a small window the card's colors share a line, to keep it off the middle of the hill. */
+@media (max-width: 640px), (max-height: 560px) {
+  .pool :is(.water, .stain) { display: flex; flex-wrap: wrap; column-gap: 0.6em; }
+  .pool dl > .dye dt { width: 0.6em; padding: 0; overflow: hidden; white-space: nowrap; }
+  .pool :is(.route, .rim):not(:first-child) { margin-top: 0.25rem; padding-top: 0.2rem; }
+}
+
 @media (max-width: 640px) {
-  .totals, .pool { width: calc(50% - 1.1rem); padding: 0.5rem 0.7rem; font-size: 0.78rem; }
-  .panel :is(h1, h2) { font-size: 0.92rem; }
+  .totals, .pool { top: 0.4rem; padding: 0.4rem 0.55rem; font-size: 0.72rem; line-height: 1.25; }
+  .panel dt { font-size: inherit; line-height: inherit; }
+  .totals { left: 0.4rem; width: min(40% - 0.2rem, 10rem); }
+  .pool { right: 0.4rem; width: min(60% - 0.9rem, 12rem); }
+  .panel :is(h1, h2) { margin-bottom: 0.15rem; font-size: 0.85rem; }
+  .pool :is(h3, p) { margin-block: 0; font-size: 0.68rem; font-weight: normal; line-height: 1.25; }
   .segmented svg { display: none; }
+  main > footer { bottom: 0.4rem; gap: 0.25rem; }
+  .hint { margin: 0 0.4rem; font-size: 0.72rem; line-height: 1.35; }
+}
+
+@media (max-width: 480px) {
+  main > footer .panel { --gap: 0px; flex-wrap: nowrap; padding: 0.2rem; }
+  main > footer .segmented button { min-width: 0; padding-inline: 1.6vw; font-size: 0.82rem; }
+  main > footer .icon { width: 10vw; min-width: 0; max-width: 2.5rem; padding-inline: 0; }
 }

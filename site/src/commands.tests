@@ -1,4 +1,4 @@
-import test_tabs { open_tab }
+import test_tabs { css, open_tab }
 
 with test_tabs
 
@@ -23,6 +23,13 @@ test "the help opens and closes, and its switch is remembered" {
   expect not tab.is_visible(crust)
   tab.press("?")
   expect not tab.is_checked(crust)
+}
+
+test "the help explains routes, and says that growth can turn one" {
+  tab = open_tab("/")
+  tab.click("Help")
+  expect tab.has_text(css("dialog"), "Point at a basin to see its route")
+  expect tab.has_text(css("dialog"), "Spillways grow, and that can turn a route later.")
 }
 
 test "each key presses its own button" {

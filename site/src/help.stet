@@ -6,7 +6,8 @@ import ./play
 pub view Help() {
   <Dialog aria-label="How the hill works" on.close={commands.run(:help)}>
     <div class="stack">
-      <h2>"How the hill works"</h2>
+      // The focus starts here, or a phone would scroll down to the switch.
+      <h2 tabindex="-1" autofocus>"How the hill works"</h2>
       <p>
         "Springs release drops, and each basin fills until it spills over its lowest lip. "
         "Neighbors that both reach the lip between them become a lake, and part again if it drains. "
@@ -15,6 +16,13 @@ pub view Help() {
       <p>
         "Notch a rim to draw a stream that way, or raise one to turn it aside. Hold the tool down to go further. "
         "Drag a spring to move it, and tap it to change its color. There's nothing to win."
+      </p>
+      <p>
+        "Point at a basin to see its route: the way that drops there would take to the sea, once every pool on the way had filled. "
+        "Its lakes are hatched, and its room is how many drops that would take. "
+        "Streams shows each spring's route. "
+        "While a tool is on a rim, a dotted line shows where its next stroke would turn a route. "
+        "Spillways grow, and that can turn a route later."
       </p>
       <label>
         <input

@@ -175,7 +175,9 @@ test "the water outlasts the loss of the GPU" {
 test "on a phone, the toolbar is one row that fits" {
   set_time_limit(12m)
   tab = open_paused().tab
-  tab.resize(360, 740)
-  (first, last) = (tab.bounding_box("Notch"), tab.bounding_box("Help"))
-  expect first.x > 0.0 and last.x + last.width < 360.0 and last.y < first.y + first.height
+  for (width, height) in [(360, 740), (320, 568), (481, 800), (568, 320)] {
+    tab.resize(width, height)
+    (first, last) = (tab.bounding_box("Notch"), tab.bounding_box("Help"))
+    expect first.x > 0.0 and last.x + last.width < F64(width) and last.y < first.y + first.height
+  }
 }

@@ -41,10 +41,15 @@ pub view PoolCard(pool: Sounding?, outlook: Outlook) {
 
 view RouteFigures(forecast: Forecast) {
   (now, after) = (forecast.now, forecast.after)
+
   <div class="route">
     <h3 class.changed={after is not none}>{describe_route(forecast)}</h3>
     <dl>
-      <Change label="Spillways" now={now.stages.size} after={after.map(route => Int(route.stages.size))}/>
+      <Change
+        label="Spillways"
+        now={now.stages.size}
+        after={after.map(route => Int(route.stages.size))}
+      />
       <Change label="Room" now={now.room} after={after?.room}/>
     </dl>
   </div>
@@ -52,13 +57,11 @@ view RouteFigures(forecast: Forecast) {
 
 view RimFigures(title: Str, lip: Size, new_rise: Int?) {
   stain = play.world.hill.stains[lip]
+
   <div class="rim">
     <h3>{title}</h3>
-    <dl>
-      <Change label="Height" now={play.world.hill.stone.rise(lip)} after={new_rise}/>
-      <Figure label="Stain" count={stain.total()}/>
-    </dl>
-    <dl class="stain"><DyeFigures drops={stain}/></dl>
+    <dl><Change label="Height" now={play.world.hill.stone.rise(lip)} after={new_rise}/></dl>
+    <dl class="stain"><Figure label="Stain" count={stain.total()}/><DyeFigures drops={stain}/></dl>
   </div>
 }
 

@@ -1,0 +1,73 @@
+// These open the page on the smallest phone, which is 320 by 568.
+import json
+import shading { Vec2, vec2 }
+import test_tabs { BrowserTab, css, open_blank_tab, wait }
+import ./camera { Camera }
+import ./rules/drops { Drops, Dye }
+import ./rules/routes { route_on }
+import ./world { SavedWorld, World }
+
+with test_tabs
+
+fn open_phone(saved: SavedWorld) -> BrowserTab {
+  tab = open_blank_tab()
+  tab.add_gpu()
+  tab.add_touch_screen()
+  tab.resize(320, 568)
+  tab.set_frame_rate(4)
+  tab.set_gpu_drawing(false)
+  tab.store(:local, "hill", json.encode(saved))
+  tab.visit("/")
+  tab.click("Pause")
+  wait(500ms)
+  tab
+}
+
+fn position_of(point: Vec2) -> (F64, F64) {
+  var phone = Camera()
+  phone.resize(320.0, 568.0)
+  shown = phone.in_view()
+  share = (point - shown.top_left) / shown.size
+  (F64(share.x) * 320.0, F64(share.y) * 568.0)
+}
+
+test "the toolbar is one row, and no tool's hint hides the hill's foot" {
+  set_time_limit(12m)
+  scene = World(1)
+  tab = open_phone(scene.to_saved())
+  (first, last) = (tab.bounding_box("Notch"), tab.bounding_box("Help"))
+  expect first.x > 0.0 and last.x + last.width < 320.0 and last.y < first.y + first.height
+  for tool in ["Notch", "Raise", "Look"] {
+    tab.click(tool)
+    top = tab.bounding_box(css(".hint")).y
+    for lip in 0..scene.terraces.lips.size {
+      expect position_of(scene.terraces.landing(lip)).1 < top - 20.0
+    }
+  }
+
+  tab.click("Help")
+  expect tab.bounding_box(css("dialog h2")).y > 0.0
+}
+
+test "the fullest card fits, and stays well above the middle of the hill" {
+  set_time_limit(12m)
+  scene = World(1)
+  basin = scene.terraces.nearest_basin(vec2(47.3, 17.1))
+  lip = route_on(scene.hill, basin).stages[0].spillway
+  var saved = scene.to_saved()
+  saved.hill.stains[lip] = Drops { turquoise: 12_345, gold: 12_345, rose: 12_345, indigo: 12_345 }
+  for dye in Dye.all {
+    saved.hill.water[basin].add(dye, amount: 2)
+    saved.hill.released.add(dye, amount: 2)
+  }
+
+  tab = open_phone(saved)
+  (x, y) = position_of(scene.terraces.spout(lip) - vec2(0, 0.05))
+  tab.point_at(css("canvas"), x, y)
+  wait(250ms)
+  expect tab.count(css(".pool .dye")) == 8 and tab.is_visible("Spillways would stay the same")
+  (card, totals) = (tab.bounding_box(css(".pool")), tab.bounding_box(css(".totals")))
+  expect card.y + card.height < 210.0
+  expect totals.x + totals.width < card.x and card.x + card.width < 320.0
+  expect not tab.overflows_horizontally(css(".route"))
+}
