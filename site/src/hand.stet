@@ -76,6 +76,10 @@ pub fn Hand.sound(self, world: World) -> Sounding? {
 // What the tool would do next, held or not. It's none if that would move no lip.
 pub fn Hand.next_stroke(self, world: World) -> Stroke? {
   require @fits(world)
+  claim if result is some(next) { @lip == next.lip and next.change == @tool.stroke }
+  claim (result is not none)
+    == (@lip is some(lip)
+      and (world.hill.stone.rise(lip) + @tool.stroke).clamp(1, 96) != world.hill.stone.rise(lip))
 
   lip = try @lip
   limit = if @tool.stroke < 0 { 1 } else { tallest_rim }
@@ -212,6 +216,9 @@ fn Hand.drag(edit self, to: Vec2, edit world: World) {
 fn Hand.strike(edit self, edit world: World) {
   proved require @tool != :look and @fits(world)
   claim @fits(world)
+
+  // It makes just the stroke that's previewed.
+  claim before World.carve(_, lip, change) { old @lip == lip and change == (old @tool).stroke }
 
   (@grip, @wait) = (:carving, stroke_seconds)
   lip = @lip else return

@@ -84,20 +84,27 @@ spec fn are_linked(stone: Stone, basins: [Size], links: [Link]) -> Bool {
 }
 
 // An outlet is a lip that has this pool on just one side.
-pub spec fn Pool.is_outlet(self, stone: Stone, lip: Int) -> Bool {
-  @basins.has(stone.lips[lip].upper)
-    != (stone.lips[lip].lower is some(lower) and @basins.has(lower))
+pub spec fn Pool.is_outlet(self, stone: Stone, lip: Int) -> Bool { is_outlet(stone, @basins, lip) }
+
+pub spec fn is_outlet(stone: Stone, basins: [Size], lip: Int) -> Bool {
+  basins.has(stone.lips[lip].upper) != (stone.lips[lip].lower is some(lower) and basins.has(lower))
 }
 
 // Of outlets that are equally low, only the first in the hill's list of lips counts, so a pool has
 // just one and a stream can't fork.
 pub spec fn Pool.is_lowest_outlet(self, stone: Stone, lip: Int) -> Bool {
-  0 <= lip < stone.lips.size and @is_outlet(stone, lip) and every other in 0..stone.lips.size {
-    if @is_outlet(stone, other) { wins_over(stone, lip, other) }
-  }
+  is_lowest_outlet(stone, @basins, lip)
 }
 
-spec fn wins_over(stone: Stone, lip: Int, other: Int) -> Bool {
+pub spec fn is_lowest_outlet(stone: Stone, basins: [Size], lip: Int) -> Bool {
+  0 <= lip < stone.lips.size
+    and is_outlet(stone, basins, lip)
+    and every other in 0..stone.lips.size {
+      if is_outlet(stone, basins, other) { wins_over(stone, lip, other) }
+    }
+}
+
+pub spec fn wins_over(stone: Stone, lip: Int, other: Int) -> Bool {
   stone.heights[lip] <= stone.heights[other]
     and if stone.heights[lip] == stone.heights[other] { lip <= other }
 }

@@ -35,3 +35,26 @@ pub fn Preview.forecast(self, basin: Size) -> Forecast? {
   after = if @after is some(relief) { Route.from(relief, basin) } else { none }
   Forecast { now: try Route.from(@now, basin), after }
 }
+
+// A preview is exactly the route that the stroke then gives, and the route beside it is the hill's.
+pub proof fn comes_true(hill: Hill, stroke: Stroke, basin: Size) {
+  require stroke.lip < hill.stone.lips.size and basin < hill.water.size
+  claim if Preview(hill, stroke).forecast(basin) is some(forecast) {
+    forecast.now == route_of(hill, basin)
+      and forecast.after == route_of(struck(hill, stroke), basin)
+  }
+}
+
+fn route_of(hill: Hill, basin: Size) -> Route? {
+  require basin < hill.water.size
+
+  Route.from(Relief(hill.stone, hill.water), basin)
+}
+
+fn struck(take hill: Hill, stroke: Stroke) -> Hill {
+  require stroke.lip < hill.stone.lips.size
+
+  var carved = hill
+  carved.carve(stroke.lip, stroke.change)
+  carved
+}

@@ -13,7 +13,11 @@ data Strait { height: Int, upper: Size, lower: Size }
 // sinks, and the water behind each of its lips then stays.
 pub fn standing_levels(stone: Stone, water: [Drops]) -> List<Int> {
   require water.size == stone.floors.size
+  claim terminates
   claim result.size == water.size
+
+  // No water is counted that isn't there.
+  claim every basin, height in result { height <= level(stone, water, basin) }
 
   names = pool_names(stone, water)
   var brims = List.filled(water.size, Int.max_value()), straits = List<Strait>()
@@ -55,8 +59,13 @@ fn spread(edit marks: List<Int>, straits: [Strait]) {
 
   var is_done = false
   while not is_done {
+    decreases (marks.sum(mark => mark - Int.min_value()), if is_done { 0 } else { 1 })
+
     is_done = true
+    spec before = marks.sum(mark => mark - Int.min_value())
     for strait in straits {
+      invariant marks.sum(mark => mark - Int.min_value()) <= before - (if is_done { 0 } else { 1 })
+
       (upper, lower) = (marks[strait.upper], marks[strait.lower])
       least = max(min(upper, lower), strait.height)
       if max(upper, lower) <= least { continue }
