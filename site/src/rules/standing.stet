@@ -62,10 +62,7 @@ fn spread(edit marks: List<Int>, straits: [Strait]) {
     decreases (marks.sum(mark => mark - Int.min_value()), if is_done { 0 } else { 1 })
 
     is_done = true
-    spec before = marks.sum(mark => mark - Int.min_value())
     for strait in straits {
-      invariant marks.sum(mark => mark - Int.min_value()) <= before - (if is_done { 0 } else { 1 })
-
       (upper, lower) = (marks[strait.upper], marks[strait.lower])
       least = max(min(upper, lower), strait.height)
       if max(upper, lower) <= least { continue }
