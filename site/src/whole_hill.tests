@@ -8,6 +8,7 @@ import ./picture/looks { Looks }
 import ./rules/census { Ledger, Sounding, Survey }
 import ./rules/hill { Hill }
 import ./rules/model
+import ./rules/routes { follow_a_drop, route_on }
 import ./world { SavedWorld, World }
 
 // The page picks a new hill's seed from these.
@@ -134,6 +135,29 @@ test "after any play, a whole hill's figures are true, and a flood drains to the
   model.come_to_rest(edit played)
   expect model.levels(played) == full
   expect_true_figures(played)
+}
+
+// With every rim at 96, most of a basin's lips are tied.
+test "on a whole hill that has been played on or built to the top, a route is true" {
+  set_time_limit(12m)
+  var session = Session(each(1, 2))
+  for _ in 0..40 { session.make_gesture() }
+  var still = copy session.world.hill
+  if each(false, true) {
+    for lip in 0..still.stone.lips.size { still.carve(lip, 96) }
+  }
+
+  model.come_to_rest(edit still)
+  (route, gone) = (route_on(still, 20), still.gone.total())
+  expect route.stages.size > 20 and route.room > 0
+  for _ in 0..route.room {
+    still.release(20, :gold)
+    still.tick()
+  }
+
+  model.come_to_rest(edit still)
+  expect still.gone.total() == gone and route_on(still, 20).room == 0
+  expect follow_a_drop(edit still, 20) == route.spillways()
 }
 
 test "after any play, a hill that's saved and brought back goes on just as it would have" (
