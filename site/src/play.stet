@@ -6,6 +6,7 @@ import ./controls { Controls }
 import ./hand { Tool }
 import ./outlook { Outlook }
 import ./panels
+import ./picture/courses { Courses }
 import ./picture/looks { Looks }
 import ./picture/scene
 import ./saves
@@ -25,6 +26,7 @@ pub live hand = @controls.hand
 pub live sounding = @hand.sound(@world)
 pub live outlook = Outlook(@world, @hand, @shows_streams, @can_press)
 
+live courses = Courses(@outlook)
 var looks = Looks(@world)
 var controls = Controls()
 
@@ -65,7 +67,7 @@ pub fn pass_time(seconds: F64) {
 
   // A panel can appear under a pointer that's still.
   look_for_panel()
-  @looks.show_routes(@outlook, @world.terraces)
+  @looks.show_routes(@courses, @world.terraces)
 }
 
 pub fn draw(canvas: HTMLCanvasElement) {

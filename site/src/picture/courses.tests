@@ -48,13 +48,13 @@ test "just the lakes of the routes that are shown are hatched" {
   var painted = Looks(scene)
   shown = Outlook(scene, Hand(), true, false)
   stages = shown.streams.flat_map(stream => stream.forecast.now.stages)
-  painted.show_routes(shown, scene.terraces)
+  painted.show_routes(Courses(shown), scene.terraces)
   for id, basin in painted.basins {
     expect (basin.hatching.count() > 0)
       == stages.any(stage => stage.basins.size > 1 and stage.basins.has(id))
   }
 
-  painted.show_routes(Outlook {}, scene.terraces)
+  painted.show_routes(Courses(Outlook {}), scene.terraces)
   expect painted.bends.is_empty() and painted.basins.all(basin => basin.hatching.count() == 0)
 }
 

@@ -1,6 +1,5 @@
 // How each basin and lip looks now. The world moves in whole drops, and these glide after it.
 import shading { exp, mix }
-import ../outlook { Outlook }
 import ../terraces { Terraces }
 import ../world { World }
 import ./basins { Basin }
@@ -17,6 +16,7 @@ pub type Looks {
   pub readonly bends: List<Bend> = [],
   pub ringed: Size? = none,
   aimed: Size? = none,
+  hatched: List<Size> = [],
 }
 
 pub fn Looks.new(world: World) -> Looks {
@@ -51,11 +51,11 @@ pub fn Looks.aim_at(edit self, lip: Size?) {
 }
 
 // Routes don't glide, since one that lagged would be untrue.
-pub fn Looks.show_routes(edit self, outlook: Outlook, terraces: Terraces) {
-  shown = Courses(outlook)
+pub fn Looks.show_routes(edit self, shown: Courses, terraces: Terraces) {
   @bends = shown.bends(terraces)
-  for edit basin in @basins { basin.hatching = Lanes {} }
+  for id in @hatched { @basins[id].hatching = Lanes {} }
   for id, hatching in shown.lakes { @basins[id].hatching = hatching }
+  @hatched = shown.lakes.keys()
 }
 
 fn Looks.follow_basins(edit self, world: World, ease: F32) {
