@@ -10,6 +10,7 @@ import ./rims { Spillway }
 import ./tints
 
 // `bends` make up the lines of routes, and `ringed` is the outlet of the pool under the pointer.
+// `crossed` has the drops that each lip's stain was last mixed from.
 pub type Looks {
   pub readonly basins: List<Basin>,
   pub readonly spillways: List<Spillway>,
@@ -17,6 +18,7 @@ pub type Looks {
   pub ringed: Size? = none,
   aimed: Size? = none,
   hatched: List<Size> = [],
+  crossed: List<Int>,
 }
 
 pub fn Looks.new(world: World) -> Looks {
@@ -28,6 +30,7 @@ pub fn Looks.new(world: World) -> Looks {
       end_lip: u16(lips.partition_point(lip => lip.upper <= basin)),
     }),
     spillways: world.terraces.spans.map(span => Spillway { span }),
+    crossed: List.filled(lips.size, 0),
   }
 
   // Each part follows from the others, so they take a few rounds to agree.
@@ -73,16 +76,22 @@ fn Looks.follow_basins(edit self, world: World, ease: F32) {
   }
 }
 
+// Most lips are at rest, and passing over those leaves a frame the time that routes need.
 fn Looks.follow_lips(edit self, world: World, ease: F32) {
-  for id, edit spillway in @spillways {
-    spillway.lift =
-      mix(spillway.lift, lift_for(world.hill.stone.rise(id) - world.first_rises[id]), ease)
-    spillway.drowned = mix(spillway.drowned, if world.hill.is_drowned(id) { 1 } else { 0 }, ease)
-    spillway.flow *= 1 - ease
-    crossed = F32(world.hill.stains[id].total())
-    if crossed > 0 {
-      spillway.stain =
-        tints.of_drops(world.hill.stains[id]).with_alpha((crossed + 8) / (crossed + 40))
+  for id, stain in world.hill.stains {
+    was = @spillways[id]
+    lift = mix(was.lift, lift_for(world.hill.stone.rise(id) - world.first_rises[id]), ease)
+    drowned = mix(was.drowned, if world.hill.is_drowned(id) { 1 } else { 0 }, ease)
+    if lift != was.lift or drowned != was.drowned or was.flow != 0 {
+      edit spillway = @spillways[id]
+      (spillway.lift, spillway.drowned) = (lift, drowned)
+      spillway.flow *= 1 - ease
+    }
+
+    if stain.total() != @crossed[id] {
+      @crossed[id] = stain.total()
+      crossed = F32(stain.total())
+      @spillways[id].stain = tints.of_drops(stain).with_alpha((crossed + 8) / (crossed + 40))
     }
   }
 }

@@ -39,6 +39,17 @@ fn are_alike(a: Rgb, b: Rgb) -> Bool {
   (a.r - b.r).abs() + (a.g - b.g).abs() + (a.b - b.b).abs() < 0.001
 }
 
+test "stains keep up with the drops that cross them" {
+  var world = World(1), looks = Looks(world)
+  for _ in 0..10 {
+    for _ in 0..30 { world.tick() }
+    looks.follow(world, 0.25)
+  }
+
+  expect looks.spillways.map(spillway => spillway.stain)
+    == Looks(world).spillways.map(spillway => spillway.stain)
+}
+
 test "once its spring is carried off, a stream fades and its pool darkens" {
   var world = World(1), looks = Looks(world)
   basin = copy world.springs[0].basin
