@@ -77,8 +77,11 @@ test "each change by a tool or the switch is saved within two seconds, and comes
   (saved, cards) = (saved_text(sight.tab), places.map(place => card_at(sight, place)))
   sight.reload_paused()
   expect sight.tab.browser_messages().is_empty()
-  expect places.map(place => card_at(sight, place)) == cards
   expect sight.tab.attribute("Notch", "aria-pressed") == "true"
+
+  // The card previews the tool's stroke, so it's read with the same tool.
+  sight.tab.click("Raise")
+  expect places.map(place => card_at(sight, place)) == cards
   sight.tab.click("Help")
   expect not sight.tab.is_checked(growth_switch)
 
