@@ -57,7 +57,7 @@ pub fn Basin.color_at(
   time: F32,
 ) -> Rgba? {
   spot = try @spot_at(lips, point, pixel_size)
-  color = marked(@hatched(@watered(@stone_at(spot), spot, time), spot, strand), spot)
+  color = @hatched(@watered(@stone_at(spot), spot, time), spot, strand)
   shade = smoothstep(shadow_reach, -0.1, spot.past_foot) * spot.in_front * (1 - spot.rim.lake.a)
   (shadow.opaque() * shade * 0.65).mix(color.opaque(), inside(spot.past_foot, pixel_size))
 }
@@ -130,9 +130,10 @@ fn Basin.hatched(self, color: Rgb, spot: Spot, strand: F32) -> Rgb {
 }
 
 // The lip that a tool is on has a white line along it, with dark edges.
-fn marked(color: Rgb, spot: Spot) -> Rgb {
+pub fn Basin.mark_at(self, lips: [Spillway], point: Vec2, pixel_size: F32) -> Rgba? {
+  spot = try @spot_at(lips, point, pixel_size)
   off_line = abs(spot.past_crest + 0.06) - max(0.04, spot.size * 1.2)
   off_edge = off_line - max(0.035, spot.size * 1.5)
   marker = shadow.mix(white, inside(off_line, spot.size))
-  color.mix(marker, spot.rim.aim * spot.in_front * inside(off_edge, spot.size))
+  marker.with_alpha(spot.rim.aim * spot.in_front * inside(max(off_edge, spot.past_foot), spot.size))
 }

@@ -16,7 +16,7 @@ pub type Looks {
   pub readonly spillways: List<Spillway>,
   pub readonly bends: List<Bend> = [],
   pub ringed: Size? = none,
-  aimed: Size? = none,
+  pub readonly aimed: Size? = none,
   hatched: List<Size> = [],
   crossed: List<Int>,
 }

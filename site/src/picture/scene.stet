@@ -5,6 +5,7 @@ import graphics { Frame, RenderPass }
 import shading { Camera2d, Quad, Vec2, abs, black, clamp, saturate, smoothstep, white }
 import ../world { World, ticks_per_second }
 import ./backdrop
+import ./basins { Basin }
 import ./droplets { Droplet }
 import ./looks { Looks }
 import ./plumes { Plume }
@@ -35,6 +36,7 @@ pub fn draw(
     draw_glow(edit pass, looks)
     draw_falls(edit pass, world, pixel_size, part_tick)
     draw_routes(edit pass, looks, pixel_size, strand)
+    if looks.aimed is some(lip) { draw_mark(edit pass, world, looks, lip, pixel_size) }
     draw_springs(edit pass, world, pixel_size, time)
     if looks.ringed is some(lip) { draw_ring(edit pass, world.terraces.spout(lip), pixel_size) }
   })
@@ -133,6 +135,18 @@ fn draw_routes(edit pass: RenderPass, looks: Looks, pixel_size: F32, strand: F32
     :alpha,
     bend => bend.quad(strand),
     (pixel, bend) => bend.ink_at(pixel.position_2d(), strand, pixel_size),
+  )
+}
+
+// This comes after the routes, which would otherwise hide a narrow lip's mark.
+fn draw_mark(edit pass: RenderPass, world: World, looks: Looks, lip: Size, pixel_size: F32) {
+  marked = looks.basins[world.terraces.lips[lip].upper]
+  spillways = gpu.Buffer.of(looks.spillways[marked.first_lip..marked.end_lip])
+  pass.draw_quads(
+    gpu.Buffer.of([Basin { ..marked, first_lip: 0, end_lip: marked.end_lip - marked.first_lip }]),
+    :alpha,
+    basin => basin.quad(),
+    (pixel, basin) => basin.mark_at(spillways.items(), pixel.position_2d(), pixel_size),
   )
 }
 
