@@ -66,11 +66,7 @@ pub fn Sounding.new(hill: Hill, basin: Size) -> Sounding {
   }
 
   pool = hill.pool_around(basin)
-  var water = Drops {}
-  for dye in Dye.all {
-    water.add(dye, amount: add_up(pool.basins.map(member => Int(hill.water[member].count(dye)))))
-  }
-
+  water = pool.drops_in(hill.water)
   outlet = pool.lowest_outlet(hill.stone)?.lip
   room = outlet.map(
     lip => add_up(pool.basins.map(member => hill.stone.heights[lip] - hill.level(member)))

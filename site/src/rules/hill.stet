@@ -197,6 +197,31 @@ pub fn Hill.carve(edit self, lip: Size, change: Int) {
   @history = proof_only(@history.then(:carving(lip, change), after))
 }
 
+// Brings a pool that has sunk back up to what its basins held `earlier`, in the colors that it has
+// lost. No drop may be made or taken from another pool, so it gets only what the sea can give back.
+pub fn Hill.refill(edit self, pool: Pool, earlier: [Drops]) {
+  require earlier.size == @water.size and pool.basins.all(basin => basin < @water.size)
+  claim laws.is_refill(old @state(), @state(), pool.basins, earlier)
+
+  (had, has) = (pool.drops_in(earlier), pool.drops_in(@water))
+  var owed = Drops {}, lacking = had.total() - has.total()
+  for dye in Dye.all {
+    owed.add(dye, amount: (Int(had.count(dye)) - has.count(dye)).clamp(0, @gone.count(dye)))
+  }
+
+  for basin in pool.basins {
+    while lacking > 0 and owed.total() > 0 and @water[basin].total() < earlier[basin].total() {
+      dye = owed.draw(edit @rng)
+      @gone.add(dye, amount: -1)
+      @water[basin].add(dye)
+      lacking -= 1
+    }
+  }
+
+  spec after = State { ..@history.now(), water: @water, gone: @gone }
+  @history = proof_only(@history.then(:refill(pool.basins, earlier), after))
+}
+
 pub fn Hill.tick(edit self) {
   claim terminates
   claim never panics except [too_many]

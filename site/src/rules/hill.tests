@@ -115,6 +115,56 @@ test "a still lake mingles its colors, and pools that a rim parts don't" {
   expect (hill.water[1].rose == 0) == is_parted
 }
 
+// The lake of basins 1 and 2 is gold and rose, and a notch then lets 12 of its 18 drops out to sea.
+fn drained() -> (Hill, Pool, List<Drops>) {
+  var hill = fork()
+  for _ in 0..9 {
+    hill.release(1, :gold)
+    hill.release(2, :rose)
+  }
+
+  hill.rest()
+  (lake, earlier) = (hill.pool_around(1), copy hill.water)
+  hill.carve(off_hill, -7)
+  hill.rest()
+  hill.carve(off_hill, 7)
+  expect hill.depths() == [0, 4, 2]
+  (hill, lake, earlier)
+}
+
+test "a lake that has drained and parted is refilled from the sea, in its old colors" {
+  var (hill, lake, earlier) = drained()
+  stains = copy hill.stains
+  hill.refill(lake, earlier)
+  expect hill.depths() == [0, 9, 9] and lake.drops_in(hill.water) == Drops { gold: 9, rose: 9 }
+  expect hill.gone == Drops {} and hill.released.total() == 18 and hill.stains == stains
+}
+
+test "a color that has flowed in since stays, and the lake is refilled no higher than it was" {
+  var (hill, lake, earlier) = drained()
+  newcomers = each(5, 12)
+  for _ in 0..newcomers { hill.release(2, :indigo) }
+  hill.rest()
+  hill.refill(lake, earlier)
+  expect hill.depths() == [0, 9, 9] and lake.drops_in(hill.water).indigo == newcomers
+  expect hill.gone.total() == newcomers
+}
+
+test "a pool gets back only as many of its own color as the sea has, and none from another pool" {
+  var hill = fork()
+  in_the_sea = each(0, 3, 7)
+  hill.carve(between, 10)
+  for _ in 0..9 + in_the_sea { hill.release(2, :gold) }
+  hill.rest()
+  hill.pour_in(5, dye: each(Dye.gold, Dye.rose))
+  (pool, earlier) = (hill.pool_around(0), copy hill.water)
+  hill.carve(to_left, -4)
+  hill.rest()
+  hill.refill(pool, earlier)
+  back = if earlier[0].gold > 0 { min(in_the_sea, 4) } else { 0 }
+  expect hill.depths() == [1 + back, 4, 9] and hill.gone.total() == in_the_sea - back
+}
+
 // A hill with drops in pools, over a lip, from a spring and gone, and a lip that's been notched.
 fn busy() -> Hill {
   var hill = fork()

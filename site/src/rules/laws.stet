@@ -1,4 +1,4 @@
-// The five things that can happen on a hill, and exactly what each may change. Nothing here runs.
+// The six things that can happen on a hill, and exactly what each may change. Nothing here runs.
 import ./currents
 import ./drops { Drops, Dye }
 import ./hill { Fall, fall_ticks }
@@ -29,6 +29,7 @@ pub type Event =
   | landing
   | leveling(lake: Pool)
   | overflow(pool: Pool, outlet: Outlet)
+  | refill(basins: List<Size>, earlier: List<Drops>)
 
 pub spec fn is_lawful(before: State, event: Event, after: State) -> Bool {
   match event {
@@ -37,6 +38,7 @@ pub spec fn is_lawful(before: State, event: Event, after: State) -> Bool {
     :landing => is_landing(before, after)
     :leveling(lake) => is_leveling(before, after, lake)
     :overflow(pool, outlet) => is_overflow(before, after, pool, outlet)
+    :refill(basins, earlier) => is_refill(before, after, basins, earlier)
   }
 }
 
@@ -112,6 +114,24 @@ pub spec fn is_overflow(before: State, after: State, pool: Pool, outlet: Outlet)
         and stone.lips[outlet.lip].across(edge) is some(below) {
           level(stone, before.water, below) < brim
         }
+}
+
+// Drops come back from the sea into these basins, and raise none above its `earlier` level. None is
+// made, and none leaves a basin or the air.
+pub spec fn is_refill(before: State, after: State, basins: [Size], earlier: [Drops]) -> Bool {
+  identical(after, State { ..before, water: after.water, gone: after.gone })
+    and is_topped_up(before.water, after.water, basins, earlier)
+    and every dye: Dye {
+      currents.amount(after.water, dye) + after.gone.count(dye)
+        == currents.amount(before.water, dye) + before.gone.count(dye)
+    }
+}
+
+pub spec fn is_topped_up(before: [Drops], after: [Drops], basins: [Size], earlier: [Drops]) -> Bool {
+  after.size == before.size and earlier.size == before.size and every basin, drops in after {
+    (every dye: Dye { drops.count(dye) >= before[basin].count(dye) })
+      and (drops == before[basin] or (basins.has(basin) and drops.total() <= earlier[basin].total()))
+  }
 }
 
 // Drops leave one basin over one lip. They stain it, and fall toward its far side.

@@ -3,6 +3,7 @@
 //
 // Pools are worked out from the water whenever they're needed, and hold none of their own. So lakes
 // join and part just as the water rises and falls, and there's no record of them to go stale.
+import ./counts { too_many }
 import ./drops { Drops, Dye }
 import ./stone { Stone }
 
@@ -51,6 +52,20 @@ spec fn are_distinct(basins: [Size]) -> Bool {
 }
 
 pub fn Pool.is_lake(self) -> Bool { @basins.size > 1 }
+
+// All the drops that its basins have in this water.
+pub fn Pool.drops_in(self, water: [Drops]) -> Drops {
+  proved require every basin in @basins { basin < water.size }
+  claim every dye: Dye { result.count(dye) == @basins.sum(basin => water[basin].count(dye)) }
+
+  var drops = Drops {}
+  for dye in Dye.all {
+    sum = counts.checked_sum(@basins.map(basin => Int(water[basin].count(dye))))
+    drops.add(dye, amount: sum else too_many())
+  }
+
+  drops
+}
 
 // Sets the flag of each of its basins, so that a walk over the hill meets it only once.
 pub fn Pool.mark(self, edit flags: List<Bool>) {
