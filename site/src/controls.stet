@@ -40,7 +40,12 @@ pub fn Controls.pass_time(edit self, seconds: F64, edit world: World) {
 }
 
 // A second finger, or any button but the main one, moves the view whatever the tool is.
-pub fn Controls.press(edit self, event: PointerEvent, world: World, is_on_panel: Bool = false) {
+pub fn Controls.press(
+  edit self,
+  event: PointerEvent,
+  edit world: World,
+  is_on_panel: Bool = false,
+) {
   // A press on a panel takes hold of no rim and no spring.
   claim if is_on_panel { not @hand.is_at_work() }
 
@@ -51,6 +56,7 @@ pub fn Controls.press(edit self, event: PointerEvent, world: World, is_on_panel:
     @hand.let_go(world)
   } else {
     @spot = (event.x, event.y)
+    world.begin_press()
     @hand.press(@camera.point_under(event.x, event.y), world)
   }
 }
@@ -68,6 +74,12 @@ pub fn Controls.move(edit self, event: PointerEvent, edit world: World) {
 pub fn Controls.lift(edit self, event: PointerEvent, edit world: World) {
   was_tap = @pointers.lift(event)
   if @pointers.count() == 0 { @hand.lift(was_tap, edit world) }
+}
+
+pub fn Controls.can_undo(self, world: World) -> Bool { @pointers.count() == 0 and world.can_undo() }
+
+pub fn Controls.undo(self, edit world: World) {
+  if @can_undo(world) { world.undo() }
 }
 
 pub fn Controls.cancel(edit self, event: PointerEvent) {

@@ -6,13 +6,13 @@ import ./hand { Tool }
 type Across = Int where 0 <= it < 880
 type Down = Int where 0 <= it < 520
 
-fn in_a_window(scene: World) -> Controls {
+pub fn in_a_window(scene: World) -> Controls {
   var controls = Controls()
   controls.resize(880.0, 520.0, scene)
   controls
 }
 
-fn mouse_at(x: Int, y: Int) -> PointerEvent { PointerEvent { x: F64(x), y: F64(y) } }
+pub fn mouse_at(x: Int, y: Int) -> PointerEvent { PointerEvent { x: F64(x), y: F64(y) } }
 
 test "the wheel zooms on the pointer, wherever that is" (x: Across, y: Down) {
   scene = World(1)
@@ -32,7 +32,7 @@ fn carved_lips(before: World, after: World) -> List<Size> {
 test "zooming out in the middle of a drag cuts no channel across the hill" {
   var scene = World(1), controls = in_a_window(scene)
   controls.move_view(Motion { x: 700.0, y: 310.0, scale: 8.0 }, scene)
-  controls.press(mouse_at(300, 260), scene)
+  controls.press(mouse_at(300, 260), edit scene)
   controls.move(mouse_at(300, 280), edit scene)
   before = copy scene
   controls.move_view(Motion { x: 440.0, y: 260.0, scale: 0.0 }, scene)
@@ -42,7 +42,7 @@ test "zooming out in the middle of a drag cuts no channel across the hill" {
 
 test "a tool that's dragged out to sea stops carving the last rim" {
   var scene = World(1), controls = in_a_window(scene)
-  controls.press(mouse_at(700, 310), scene)
+  controls.press(mouse_at(700, 310), edit scene)
   controls.move(mouse_at(700, 500), edit scene)
   before = copy scene
   controls.pass_time(1.0, edit scene)
@@ -74,7 +74,7 @@ test "however the view moves, the hand stays under the pointer, and carves only 
       2 => controls.resize(F64(880 + x), F64(520 + y), scene)
       3 => controls.pass_time(0.5, edit scene)
       4 | 5 => {
-        if is_down { controls.lift(mouse, edit scene) } else { controls.press(mouse, scene) }
+        if is_down { controls.lift(mouse, edit scene) } else { controls.press(mouse, edit scene) }
         is_down = not is_down
       }
       // A shorter move might be taken for part of a tap.

@@ -88,7 +88,7 @@ pub fn choose(tool: Tool) { @controls.hand.choose(tool, @world) }
 pub fn turn_wheel(event: PointerEvent) { @controls.turn_wheel(event, @world) }
 
 pub fn press(event: PointerEvent) {
-  @controls.press(event, @world, is_on_panel: panels.cover(event.x, event.y))
+  @controls.press(event, edit @world, is_on_panel: panels.cover(event.x, event.y))
 }
 
 pub fn move(event: PointerEvent) {

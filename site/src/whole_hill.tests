@@ -74,7 +74,7 @@ fn Session.pass_a_quarter_second(edit self) {
 }
 
 // Names each basin's pool by its first basin, going by nothing but levels and heights.
-fn pool_names(hill: Hill) -> List<Int> {
+pub fn pool_names(hill: Hill) -> List<Int> {
   levels = model.levels(hill)
   var names = List.filled_by(levels.size, basin => Int(basin)), before = List<Int>()
   while names != before {

@@ -4,6 +4,7 @@ import random
 import shading { Vec2, vec2 }
 import ./crust { Crust }
 import ./growth
+import ./press { Press }
 import ./rules/counts { too_many }
 import ./rules/drops { Dye }
 import ./rules/hill { Hill }
@@ -37,7 +38,8 @@ const first_springs: List<(F32, F32, Dye)> = [
 
 // `first_rises` are the lips' rises when it was first seen, and the picture shows how far each has
 // moved since. `is_edited` is whether anyone has carved it or changed a spring. `is_restored` is
-// whether it came from a save.
+// whether it came from a save. `press` is the latest, which may yet change nothing, and
+// `earlier_press` is the last one before it that changed something. Neither is saved.
 pub type World {
   pub readonly seed: Int,
   pub readonly terraces: Terraces,
@@ -48,11 +50,15 @@ pub type World {
   pub readonly is_edited: Bool = false,
   pub readonly is_restored: Bool = false,
   crust: Crust,
+  press: Press? = none,
+  earlier_press: Press? = none,
 }
   // The picture has just the basins and lips that the water goes by.
   claim @terraces.shows(@hill.stone)
   claim every spring in @springs { spring.basin < @hill.water.size }
   claim @crust.drops_until_layer.size == @hill.stone.lips.size
+  claim if @press is some(kept) { kept.fits(@hill) and kept.springs.size == @springs.size }
+  claim if @earlier_press is some(kept) { kept.fits(@hill) and kept.springs.size == @springs.size }
 
 pub fn World.new(seed: Int) -> World {
   var rng = random.new(seed)
@@ -163,8 +169,12 @@ pub fn World.carve(edit self, lip: Size, change: Int) {
     other == lip or @hill.stone.heights[other] == height
   }
 
+  rise = @hill.stone.rise(lip)
   @hill.carve(lip, change)
   @is_edited = true
+  if edit @press is some(held) and @hill.stone.rise(lip) != rise and not held.moved.has(lip) {
+    held.moved.push(lip)
+  }
 }
 
 // Where a spring is in the picture.
@@ -230,4 +240,31 @@ spec fn World.differs_only_in(self, spring: Size, before: World) -> Bool {
     and every other in 0..@springs.size {
       other == spring or @springs[other] == before.springs[other]
     }
+}
+
+// ## Undo
+
+// All that's carved or done to a spring from now until the next call is one press.
+pub fn World.begin_press(edit self) {
+  @earlier_press = @last_change()
+  @press = Press { stone: @hill.stone, water: @hill.water, springs: @springs }
+}
+
+// The last press that changed a rim or a spring, unless it has been taken back.
+fn World.last_change(self) -> read Press? {
+  if @press is some(latest) and (not latest.moved.is_empty() or latest.springs != @springs) {
+    @press
+  } else {
+    @earlier_press
+  }
+}
+
+pub fn World.can_undo(self) -> Bool { @last_change() is not none }
+
+pub fn World.undo(edit self) {
+  undone = (copy @last_change()) else return
+  (@press, @earlier_press) = (none, none)
+  @springs = undone.springs
+  undone.restore_lips(edit @hill)
+  undone.refill_pools(edit @hill)
 }

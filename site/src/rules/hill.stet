@@ -200,7 +200,7 @@ pub fn Hill.carve(edit self, lip: Size, change: Int) {
 // Brings a pool that has sunk back up to what its basins held `earlier`, in the colors that it has
 // lost. No drop may be made or taken from another pool, so it gets only what the sea can give back.
 pub fn Hill.refill(edit self, pool: Pool, earlier: [Drops]) {
-  require earlier.size == @water.size and pool.basins.all(basin => basin < @water.size)
+  proved require earlier.size == @water.size and pool.lies_in(@stone)
   claim laws.is_refill(old @state(), @state(), pool.basins, earlier)
 
   (had, has) = (pool.drops_in(earlier), pool.drops_in(@water))

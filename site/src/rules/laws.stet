@@ -127,10 +127,16 @@ pub spec fn is_refill(before: State, after: State, basins: [Size], earlier: [Dro
     }
 }
 
-pub spec fn is_topped_up(before: [Drops], after: [Drops], basins: [Size], earlier: [Drops]) -> Bool {
+pub spec fn is_topped_up(
+  before: [Drops],
+  after: [Drops],
+  basins: [Size],
+  earlier: [Drops],
+) -> Bool {
   after.size == before.size and earlier.size == before.size and every basin, drops in after {
     (every dye: Dye { drops.count(dye) >= before[basin].count(dye) })
-      and (drops == before[basin] or (basins.has(basin) and drops.total() <= earlier[basin].total()))
+      and (drops == before[basin]
+        or (basins.has(basin) and drops.total() <= earlier[basin].total()))
   }
 }
 

@@ -56,7 +56,9 @@ pub fn Pool.is_lake(self) -> Bool { @basins.size > 1 }
 // All the drops that its basins have in this water.
 pub fn Pool.drops_in(self, water: [Drops]) -> Drops {
   proved require every basin in @basins { basin < water.size }
-  claim every dye: Dye { result.count(dye) == @basins.sum(basin => water[basin].count(dye)) }
+  claim every dye: Dye {
+    result.count(dye) == @basins.sum(basin => water[basin].count(dye))
+  }
 
   var drops = Drops {}
   for dye in Dye.all {
