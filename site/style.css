@@ -77,8 +77,13 @@ main > footer .alert { align-items: center; margin: 0 0.75rem; padding: 0.35rem 
   .hint { margin: 0 0.4rem; font-size: 0.72rem; line-height: 1.35; }
 }
 
-@media (max-width: 480px) {
+/* A touch screen's buttons are larger, and would run into those that zoom. */
+@media (max-width: 820px) and (pointer: coarse) {
+  .segmented svg { display: none; }
+}
+
+@media (max-width: 520px) {
   main > footer .panel { --gap: 0px; flex-wrap: nowrap; padding: 0.2rem; }
-  main > footer .segmented button { min-width: 0; padding-inline: 1.6vw; font-size: 0.82rem; }
-  main > footer .icon { width: 10vw; min-width: 0; max-width: 2.5rem; padding-inline: 0; }
+  main > footer .segmented button { min-width: 0; padding-inline: 1.3vw; font-size: 0.82rem; }
+  main > footer .icon { width: 9vw; min-width: 0; max-width: 2.5rem; padding-inline: 0; }
 }

@@ -5,12 +5,13 @@ import widgets/shortcuts { Command }
 import ./hand { Tool }
 import ./play
 
-pub type Action = choose(Tool) | streams | pause | hurry | new_hill | help
+pub type Action = choose(Tool) | undo | streams | pause | hurry | new_hill | help
 
 pub const all: List<Command<Action>> = [
   Command { id: Action.choose(:notch), label: "Notch rims", keys: "1" },
   Command { id: Action.choose(:raise), label: "Raise rims", keys: "2" },
   Command { id: Action.choose(:look), label: "Look around", keys: "3" },
+  Command { id: Action.undo, label: "Undo the last press", keys: "z" },
   Command { id: Action.streams, label: "Show or hide the streams", keys: "s" },
   Command { id: Action.pause, label: "Pause or go on", keys: "p" },
   Command { id: Action.hurry, label: "Fast forward", keys: "f" },
@@ -18,12 +19,16 @@ pub const all: List<Command<Action>> = [
   Command { id: Action.help, label: "Show this help", keys: "?" },
 ]
 
+// These work too, and the help's list leaves them out.
+const aliases: List<Command<Action>> = [Command { id: Action.undo, label: "Undo", keys: "mod+z" }]
+
 pub var shows_help = false
 var listener = shortcuts.Listener()
 
 pub fn run(chosen: Action) {
   match chosen {
     :choose(tool) => play.choose(tool)
+    :undo => play.undo()
     :streams => play.toggle_streams()
     :pause => play.toggle_pace(:paused)
     :hurry => play.toggle_pace(:fast)
@@ -33,7 +38,7 @@ pub fn run(chosen: Action) {
 }
 
 pub fn press_key(event: KeyEvent) {
-  if @listener.press(event, all) is some(chosen) and not event.repeat { run(chosen) }
+  if @listener.press(event, all + aliases) is some(chosen) and not event.repeat { run(chosen) }
 }
 
 // The arrows, +, - and 0 move the view.

@@ -32,6 +32,12 @@ test "the help explains routes, and says that growth can turn one" {
   expect tab.has_text(css("dialog"), "Spillways grow, and that can turn a route later.")
 }
 
+test "the help explains Undo" {
+  tab = open_tab("/")
+  tab.click("Help")
+  expect tab.has_text(css("dialog"), "takes back the last press that changed a rim or a spring.")
+}
+
 test "each key presses its own button" {
   tab = open_tab("/")
   tab.click("Raise")

@@ -18,6 +18,11 @@ pub view Help() {
         "Drag a spring to move it, and tap it to change its color. There's nothing to win."
       </p>
       <p>
+        "Undo, or Z with or without Ctrl or Cmd, takes back the last press that changed a rim or a spring. "
+        "A pool that has sunk beside those rims is refilled from the sea, if enough of its colors have run off the hill. "
+        "There's one step, and no redo."
+      </p>
+      <p>
         "Point at a basin to see its route: the way that drops there would take to the sea, once every pool on the way had filled. "
         "Its lakes are hatched, and its room is how many drops that would take. "
         "Streams shows each spring's route. "

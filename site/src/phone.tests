@@ -49,6 +49,17 @@ test "the toolbar is one row, and no tool's hint hides the hill's foot" {
   expect tab.bounding_box(css("dialog h2")).y > 0.0
 }
 
+test "on larger touch screens, the toolbar is still one row, and clear of the zoom's buttons" {
+  set_time_limit(12m)
+  tab = open_phone(World(1).to_saved())
+  for width in [481, 521, 641, 770, 821] {
+    tab.resize(width, 568)
+    (first, last) = (tab.bounding_box("Notch"), tab.bounding_box("Help"))
+    edge = if tab.is_visible("Zoom in") { tab.bounding_box("Zoom in").x } else { F64(width) }
+    expect first.x > 0.0 and last.x + last.width < edge and last.y < first.y + first.height
+  }
+}
+
 test "the fullest card fits, and stays well above the middle of the hill" {
   set_time_limit(12m)
   scene = World(1)

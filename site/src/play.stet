@@ -23,6 +23,7 @@ pub var world = saves.load() else World(1)
 pub var shows_streams = false
 pub live camera = @controls.camera
 pub live hand = @controls.hand
+pub live can_undo = @controls.can_undo(@world)
 pub live sounding = @hand.sound(@world)
 pub live outlook = Outlook(@world, @hand, @shows_streams, @can_press)
 
@@ -85,6 +86,7 @@ pub fn zoom_by(scale: F64) {
 }
 
 pub fn choose(tool: Tool) { @controls.hand.choose(tool, @world) }
+pub fn undo() { @controls.undo(edit @world) }
 pub fn turn_wheel(event: PointerEvent) { @controls.turn_wheel(event, @world) }
 
 pub fn press(event: PointerEvent) {

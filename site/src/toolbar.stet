@@ -28,6 +28,9 @@ pub view Toolbar() {
           </button>
         }
       </div>
+      <IconButton label="Undo" disabled={not play.can_undo} on.click={commands.run(:undo)}>
+        <Icon name={icons.undo_2}/>
+      </IconButton>
       <IconButton
         label="Streams"
         aria-pressed={play.shows_streams}
