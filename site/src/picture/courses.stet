@@ -33,20 +33,33 @@ pub fn Courses.new(outlook: Outlook) -> Courses {
 fn Courses.add(edit self, forecast: Forecast, dye: Dye?) {
   solid = Lanes.of(dye)
   @add_line(forecast.now, solid)
-  if forecast.turned() is some(after) { @add_line(after, solid.dotted()) }
+  if forecast.turned() is some(after) { @add_line(after, solid.dotted(), apart_from: forecast.now) }
   for stage in forecast.now.stages {
     if stage.basins.size == 1 { continue }
     for basin in stage.basins { @lakes.get_or_insert(basin, Lanes {}).add(solid) }
   }
 }
 
-fn Courses.add_line(edit self, route: Route, lane: Lanes) {
-  var way_in: Size? = none
-  for at, way_out in route.path {
-    to_go = route.path.size - 1 - at
-    @legs.get_or_insert(Leg { way_in, way_out }, Traffic { to_go }).lanes.add(lane)
+// Leaves out each leg that the route shares with the one that it's `apart_from`.
+fn Courses.add_line(edit self, route: Route, lane: Lanes, apart_from: read Route? = none) {
+  shared = Set.of(if apart_from is some(other) { legs_of(other) } else { [] })
+  for at, (leg, spills) in legs_of(route) {
+    if shared.has((leg, spills)) { continue }
+    @legs.get_or_insert(leg, Traffic { to_go: route.path.size - 1 - at }).lanes.add(lane)
+  }
+}
+
+// Each leg, and whether it ends in a spillway. A stroke that only drowns or bares one leaves the
+// line where it was, and that's then the only place where the two routes differ.
+fn legs_of(route: Route) -> List<(Leg, Bool)> {
+  spillways = route.spillways()
+  var legs = List<(Leg, Bool)>(), way_in: Size? = none
+  for way_out in route.path {
+    legs.push((Leg { way_in, way_out }, spillways.has(way_out.lip)))
     way_in = way_out.lip
   }
+
+  legs
 }
 
 pub fn Courses.bends(self, terraces: Terraces) -> List<Bend> {

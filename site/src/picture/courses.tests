@@ -1,5 +1,6 @@
 import shading { Rgb, white }
 import ../hand { Hand }
+import ../undo { spot_on }
 import ../world { World }
 import ./looks { Looks }
 import ./tints
@@ -22,7 +23,7 @@ test "each route is one unbroken line in its own lane, from its spring to the se
   expect all.all(bend => bend.lanes == bend.lanes.solid() and not bend.lanes.has(0))
 }
 
-test "only a route that would be turned gets a dotted line" {
+test "only a route that would be turned gets a dotted line, and just where it would differ" {
   var scene = World(1), hand = Hand(), turned = 0
   for step in Outlook(scene, hand, true, false).streams[0].forecast.now.path {
     hand.choose(:raise, scene)
@@ -34,13 +35,41 @@ test "only a route that would be turned gets a dotted line" {
     if after.spillways() == forecast.now.spillways() {
       expect dotted.is_empty()
     } else {
+      (before, lips) = (forecast.now.path.map(next => next.lip), after.path.map(next => next.lip))
+      var differing = List<Size>()
+      for at, lip in lips {
+        is_shared = before.find(lip) is some(place)
+          and before[..place].last() == lips[..at].last()
+          and after.spillways().has(lip) == forecast.now.spillways().has(lip)
+        if not is_shared { differing.push(lip) }
+      }
+
+      expect not dotted.is_empty()
       expect Set.of(dotted.map(bend => bend.to.x.to_fixed(3)))
-        == Set.of(after.path.map(next => gate(scene.terraces, next.lip).x.to_fixed(3)))
+        == Set.of(differing.map(lip => gate(scene.terraces, lip).x.to_fixed(3)))
       turned += 1
     }
   }
 
   expect turned > 10
+}
+
+test "Raise on the highest stream's second spillway dots a short way around, and nothing below it" {
+  var scene = World(1), hand = Hand()
+  now = Outlook(scene, hand, true, false).streams[0].forecast.now
+  hand.choose(:raise, scene)
+  hand.place(spot_on(scene, now.spillways()[1]), scene)
+  shown = Outlook(scene, hand, true, true)
+  after = shown.streams[0].forecast.after else panic("there's a preview")
+  expect now.spillways().count(lip => after.spillways().has(lip)) == 32
+
+  // The dots lead from a lip of the old route, by new lips, to the next that the two share.
+  dotted = Courses(shown).bends(scene.terraces).filter(bend => bend.lanes != bend.lanes.solid())
+  expect dotted.all(bend => bend.to.y < 10)
+  gates = now.path.map(step => gate(scene.terraces, step.lip))
+  way = dotted.filter(bend => bend.lanes.has(6)).sorted_by(bend => bend.to.y)
+  expect way.map(bend => (gates.has(bend.from), gates.has(bend.to)))
+    == [(true, false), (false, false), (false, false), (false, true)]
 }
 
 test "just the lakes of the routes that are shown are hatched" {
