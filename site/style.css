@@ -58,6 +58,13 @@ main > footer .alert { align-items: center; margin: 0 0.75rem; padding: 0.35rem 
 .dye-rose { --dye: #ff5f8f; }
 .dye-indigo { --dye: #6672ff; }
 
+/* In a short, wide window the hill's foot comes down to the toolbar, so the hint goes beside that. */
+@media (min-width: 900px) and (max-height: 960px) and (min-aspect-ratio: 4/3) {
+  main > footer { grid-template-columns: 1fr auto 1fr; align-items: end; }
+  main > footer .alert { grid-column: 1 / -1; }
+  .hint { justify-self: start; max-width: 22rem; margin: 0 0.75rem; line-height: 1.35; text-align: left; }
+}
+
 /* In a small window the card's colors share a line, to keep it off the middle of the hill. */
 @media (max-width: 640px), (max-height: 560px) {
   .pool :is(.water, .stain) { display: flex; flex-wrap: wrap; column-gap: 0.6em; }

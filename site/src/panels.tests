@@ -36,7 +36,9 @@ fn click_at(tab: BrowserTab, x: F64, y: F64) {
 test "a click on the totals, the card or the hint carves nothing, and one in plain view does" {
   set_time_limit(12m)
   tab = open_zoomed(1280, 720)
-  for (x, y) in [(120.0, 80.0), (1150.0, 80.0), (700.0, 642.0)] { click_at(tab, x, y) }
+  hint = tab.bounding_box(css(".hint"))
+  on_hint = (hint.x + hint.width / 2.0, hint.y + hint.height / 2.0)
+  for (x, y) in [(120.0, 80.0), (1150.0, 80.0), on_hint] { click_at(tab, x, y) }
   tab.point_at(css("canvas"), 120.0, 80.0)
   tab.pointer_down()
   wait(2s)
@@ -46,6 +48,25 @@ test "a click on the totals, the card or the hint carves nothing, and one in pla
 
   click_at(tab, 640.0, 360.0)
   expect changes(tab) == [-12]
+}
+
+test "in a short, wide window, no tool's hint lies over the hill's foot" {
+  set_time_limit(12m)
+  (terraces, tab) = (World(1).terraces, open_paused().tab)
+  for (width, height) in [(1000, 600), (900, 500), (1280, 720), (1440, 800), (1920, 961)] {
+    tab.resize(width, height)
+    scale = min(F64(width) / 88.0, F64(height) / 52.0)
+    for tool in ["Notch", "Raise", "Look"] {
+      tab.click(tool)
+      (hint, notch) = (tab.bounding_box(css(".hint")), tab.bounding_box("Notch"))
+      expect hint.x > 0.0 and (hint.x + hint.width < notch.x or hint.y + hint.height < notch.y)
+      for lip in 0..terraces.lips.size {
+        x = F64(width) / 2.0 + F64(terraces.landing(lip).x - 44) * scale
+        y = F64(height) / 2.0 + F64(terraces.landing(lip).y - 26) * scale
+        expect y < hint.y - 10.0 or x > hint.x + hint.width + 10.0
+      }
+    }
+  }
 }
 
 test "a tap on a phone's hint carves nothing" {
