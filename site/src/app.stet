@@ -14,6 +14,7 @@ import ./help { Help }
 import ./panels
 import ./play
 import ./readouts { PoolCard, Totals }
+import ./rules/hill { Hill }
 import ./saves
 import ./toolbar { Toolbar }
 import ./world { World }
@@ -36,6 +37,10 @@ claim before Controls.press(_, event, _, is_on_panel) {
     identical((x, y), (event.x, event.y)) and covers == is_on_panel
   }
 }
+
+// Nothing splits a press in two, and nothing but Undo brings water back from the sea.
+claim never uses World.begin_press except [Controls.press]
+claim never uses Hill.refill except [Controls.undo]
 
 // Only the function that gives way to a newer tab stores a hill.
 claim never uses Storage.set except [saves.write, saves.store_turn]

@@ -8,7 +8,11 @@ pub var is_visible = Window.is_visible()
 // A tool changes the hill only while it's held, so that's saved often, and as it's let go. An
 // undo is saved at once, since it leaves nothing to take back.
 task keep_saving {
-  restart on @is_visible, play.hand.is_at_work(), play.pace, play.world.grows_crust, play.world.seed,
+  restart on @is_visible,
+    play.hand.is_at_work(),
+    play.pace,
+    play.world.grows_crust,
+    play.world.seed,
     play.world.can_undo()
 
   if play.hand.is_at_work() { await sleep(1s) }

@@ -48,6 +48,10 @@ pub fn Controls.press(
 ) {
   // A press on a panel takes hold of no rim and no spring.
   claim if is_on_panel { not @hand.is_at_work() }
+  claim identical(world.hill, old world.hill) and world.springs == old world.springs
+
+  // Whatever the hand goes on to change can be taken back.
+  claim before Hand.press(_, _, _) { World.begin_press called }
 
   @pointers.press(event)
   if event.button != 0 or @pointers.count() != 1 {
@@ -79,6 +83,8 @@ pub fn Controls.lift(edit self, event: PointerEvent, edit world: World) {
 pub fn Controls.can_undo(self, world: World) -> Bool { @pointers.count() == 0 and world.can_undo() }
 
 pub fn Controls.undo(self, edit world: World) {
+  claim if @pointers.count() > 0 or not (old world).can_undo() { identical(world, old world) }
+
   if @can_undo(world) { world.undo() }
 }
 

@@ -149,7 +149,7 @@ pub fn World.tick(edit self, ticks_per_drop: Int = 5) {
   claim before Hill.release(_, basin, dye) { (old @springs).has(Spring { basin, dye }) }
   claim @hill.ticks == old @hill.ticks + 1
   claim @springs == old @springs and @grows_crust == old @grows_crust
-  claim @is_edited == old @is_edited
+  claim @is_edited == old @is_edited and @keeps_presses(old self)
   claim @grows_crust or identical(@hill.stone, old @hill.stone)
   claim crust.is_weathered(old @hill.stone, @hill.stone, @hill.just_crossed())
 
@@ -167,6 +167,16 @@ pub fn World.carve(edit self, lip: Size, change: Int) {
   claim @hill.stone.rise(lip) == (old @hill.stone.rise(lip) + change).clamp(1, 96)
   claim every other, height in old @hill.stone.heights {
     other == lip or @hill.stone.heights[other] == height
+  }
+
+  // The press is answerable for the lip just if this stroke moves it, or an earlier one did.
+  claim identical(@earlier_press, old @earlier_press) and (@press is none) == (old @press is none)
+  claim if old @press is some(was) and @press is some(now) {
+    identical(now, Press { ..was, moved: now.moved }) and every other: Size {
+      now.moved.has(other)
+        == (was.moved.has(other)
+          or (other == lip and @hill.stone.heights[lip] != old @hill.stone.heights[lip]))
+    }
   }
 
   rise = @hill.stone.rise(lip)
@@ -236,6 +246,7 @@ pub fn World.change_dye(edit self, spring: Size) {
 
 spec fn World.differs_only_in(self, spring: Size, before: World) -> Bool {
   identical(@hill, before.hill)
+    and @keeps_presses(before)
     and @springs.size == before.springs.size
     and every other in 0..@springs.size {
       other == spring or @springs[other] == before.springs[other]
@@ -246,12 +257,28 @@ spec fn World.differs_only_in(self, spring: Size, before: World) -> Bool {
 
 // All that's carved or done to a spring from now until the next call is one press.
 pub fn World.begin_press(edit self) {
+  claim identical(self, World { ..old self, press: @press, earlier_press: @earlier_press })
+  claim identical(@press, some(Press { stone: @hill.stone, water: @hill.water, springs: @springs }))
+
+  // Until it changes something, there's just the same press to take back.
+  claim identical(@last_change(), (old self).last_change())
+
   @earlier_press = @last_change()
   @press = Press { stone: @hill.stone, water: @hill.water, springs: @springs }
 }
 
 // The last press that changed a rim or a spring, unless it has been taken back.
 fn World.last_change(self) -> read Press? {
+  claim identical(
+    result,
+    if @press is some(latest)
+        and (latest.moved.size > 0 or any i, spring in @springs { latest.springs[i] != spring }) {
+      @press
+    } else {
+      @earlier_press
+    },
+  )
+
   if @press is some(latest) and (not latest.moved.is_empty() or latest.springs != @springs) {
     @press
   } else {
@@ -262,9 +289,26 @@ fn World.last_change(self) -> read Press? {
 pub fn World.can_undo(self) -> Bool { @last_change() is not none }
 
 pub fn World.undo(edit self) {
+  claim never panics except [too_many]
+  claim not @can_undo()
+  claim match (old self).last_change() {
+    none => identical(self, old self)
+    some(last) => @springs == last.springs
+      and last.has_lips_back(old @hill.stone, @hill.stone)
+      and last.spares_other_pools(old @hill.water, @hill.water)
+  }
+
+  // No drop is made, or taken from a pool or from the air, and nothing else is rewound.
+  claim @hill.is_only_refilled_from(old @hill)
+  claim identical(@crust, old @crust) and @grows_crust == old @grows_crust
+
   undone = (copy @last_change()) else return
   (@press, @earlier_press) = (none, none)
   @springs = undone.springs
   undone.restore_lips(edit @hill)
   undone.refill_pools(edit @hill)
+}
+
+spec fn World.keeps_presses(self, before: World) -> Bool {
+  identical(@press, before.press) and identical(@earlier_press, before.earlier_press)
 }

@@ -7,6 +7,7 @@ import ./drops { Drops, Dye }
 import ./history { History }
 import ./laws { State, falling, landing }
 import ./pools { Outlet, Pool }
+import ./refill { top_up }
 import ./snapshot { Snapshot }
 import ./stone { Lip, Stone }
 
@@ -142,6 +143,18 @@ pub spec fn Hill.is_only_carved_from(self, before: Hill) -> Bool {
     and identical(@state(), State { ..before.state(), stone: @stone })
 }
 
+// Whether, apart from the heights of lips, drops have only gone from the sea into basins.
+pub spec fn Hill.is_only_refilled_from(self, before: Hill) -> Bool {
+  @released == before.released
+    and @falls == before.falls
+    and @stains == before.stains
+    and @ticks == before.ticks
+    and @water.size == before.water.size
+    and every basin, drops in @water {
+      every dye: Dye { drops.count(dye) >= before.water[basin].count(dye) }
+    }
+}
+
 pub fn Hill.level(self, basin: Size) -> Int {
   require basin < @water.size
 
@@ -197,27 +210,12 @@ pub fn Hill.carve(edit self, lip: Size, change: Int) {
   @history = proof_only(@history.then(:carving(lip, change), after))
 }
 
-// Brings a pool that has sunk back up to what its basins held `earlier`, in the colors that it has
-// lost. No drop may be made or taken from another pool, so it gets only what the sea can give back.
+// If a pool has sunk since it held what it did `earlier`, this gives it drops back from the sea.
 pub fn Hill.refill(edit self, pool: Pool, earlier: [Drops]) {
   proved require earlier.size == @water.size and pool.lies_in(@stone)
   claim laws.is_refill(old @state(), @state(), pool.basins, earlier)
 
-  (had, has) = (pool.drops_in(earlier), pool.drops_in(@water))
-  var owed = Drops {}, lacking = had.total() - has.total()
-  for dye in Dye.all {
-    owed.add(dye, amount: (Int(had.count(dye)) - has.count(dye)).clamp(0, @gone.count(dye)))
-  }
-
-  for basin in pool.basins {
-    while lacking > 0 and owed.total() > 0 and @water[basin].total() < earlier[basin].total() {
-      dye = owed.draw(edit @rng)
-      @gone.add(dye, amount: -1)
-      @water[basin].add(dye)
-      lacking -= 1
-    }
-  }
-
+  top_up(edit @water, edit @gone, pool, earlier, edit @rng)
   spec after = State { ..@history.now(), water: @water, gone: @gone }
   @history = proof_only(@history.then(:refill(pool.basins, earlier), after))
 }

@@ -119,8 +119,8 @@ pub spec fn is_overflow(before: State, after: State, pool: Pool, outlet: Outlet)
 // Drops come back from the sea into these basins, and raise none above its `earlier` level. None is
 // made, and none leaves a basin or the air.
 pub spec fn is_refill(before: State, after: State, basins: [Size], earlier: [Drops]) -> Bool {
-  identical(after, State { ..before, water: after.water, gone: after.gone })
-    and is_topped_up(before.water, after.water, basins, earlier)
+  is_topped_up(before.water, after.water, basins, earlier)
+    and identical(after, State { ..before, water: after.water, gone: after.gone })
     and every dye: Dye {
       currents.amount(after.water, dye) + after.gone.count(dye)
         == currents.amount(before.water, dye) + before.gone.count(dye)

@@ -60,6 +60,8 @@ pub fn Pool.drops_in(self, water: [Drops]) -> Drops {
     result.count(dye) == @basins.sum(basin => water[basin].count(dye))
   }
 
+  claim result.total() == @basins.sum(basin => water[basin].total())
+
   var drops = Drops {}
   for dye in Dye.all {
     sum = counts.checked_sum(@basins.map(basin => Int(water[basin].count(dye))))
