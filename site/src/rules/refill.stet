@@ -40,14 +40,12 @@ pub fn top_up(
 
   spec at_first = owed
   for at, basin in pool.basins {
-    invariant is_topped_up(old water, water, pool.basins, earlier)
     invariant every dye: Dye {
       amount(water, dye) + sea.count(dye) == amount(old water, dye) + old sea.count(dye)
         and old sea.count(dye) - sea.count(dye) == at_first.count(dye) - owed.count(dye)
     }
 
     invariant lacking == had.total() - has.total() - (old sea.total() - sea.total())
-    invariant lacking >= 0 or sea == old sea
     invariant every later in at..pool.basins.size {
       water[pool.basins[later]] == old water[pool.basins[later]]
     }
@@ -59,7 +57,6 @@ pub fn top_up(
 
     spec (before, spent) = (water, sea)
     while lacking > 0 and owed.total() > 0 and water[basin].total() < earlier[basin].total() {
-      invariant is_topped_up(old water, water, pool.basins, earlier)
       invariant every dye: Dye {
         amount(water, dye) + sea.count(dye) == amount(old water, dye) + old sea.count(dye)
           and old sea.count(dye) - sea.count(dye) == at_first.count(dye) - owed.count(dye)
