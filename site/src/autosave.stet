@@ -6,14 +6,15 @@ import ./saves
 pub var is_visible = Window.is_visible()
 
 // A tool changes the hill only while it's held, so that's saved often, and as it's let go. An
-// undo is saved at once, since it leaves nothing to take back.
+// undo is saved at once, since it leaves nothing to take back. While a tool is held that can come
+// and go, and mustn't put off the next save.
 task keep_saving {
   restart on @is_visible,
     play.hand.is_at_work(),
     play.pace,
     play.world.grows_crust,
     play.world.seed,
-    play.world.can_undo()
+    play.hand.is_at_work() or play.world.can_undo()
 
   if play.hand.is_at_work() { await sleep(1s) }
   loop {

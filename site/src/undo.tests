@@ -166,6 +166,23 @@ test "an undo is saved within two seconds, and there's none after a reload" {
   expect_nothing_to_undo(sight)
 }
 
+test "a spring that's carried in and out of its own basin is still saved as it goes" {
+  set_time_limit(12m)
+  (first, sight) = (World(1), open_paused())
+  sight.point_at(first.mouth(0))
+  sight.tab.pointer_down()
+  var saves = Set<Text>()
+  for basin in [100, 300, 500, 700] {
+    for stop in [basin, first.springs[0].basin] {
+      sight.point_at(first.terraces.bowls[stop].heart())
+      wait(if stop == basin { 750ms } else { 50ms })
+      saves.add(saved_text(sight.tab))
+    }
+  }
+
+  expect saves.size > 2
+}
+
 test "a new hill leaves nothing to take back, unless it's canceled" {
   set_time_limit(12m)
   (sight, lip) = (open_paused(), spillway(4))
