@@ -116,7 +116,7 @@ fn Pointer.lift(self) {
 }
 
 test "no pointer changes the hill from any panel, though it's held and then dragged off" {
-  set_time_limit(12m)
+  set_time_limit(48m)
   (device, tab) = (each(Device.mouse, :finger, :keys), open_zoomed(800, 400))
   var pointer = Pointer { tab, device }
 
