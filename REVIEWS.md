@@ -34,3 +34,38 @@ README.md or the last closing note names each of these.
 - 1,500 new hills. Each grew, showed every basin, and came back from its save.
 - 160 routes against real drops, on 40 whole hills: as grown, with every rim at 1, with half at 96, and carved at random. Each had just its spillways and its room.
 - Not tried: a real GPU, a real phone, or any browser but Chromium.
+
+## 2027-01-08, of d96c900
+
+The program is the one that was reviewed above, so this looked elsewhere. It found two more small bugs, both with the crosshair, and nothing against the three rules, Undo's two rules or what a save holds.
+
+### Bugs
+
+**1. After the window is resized, the preview is of one rim and Space carves another.**
+
+- Input: in Chromium, open the first hill at 1280 by 720, and pause. Without touching the mouse, press Space to show the crosshair. Resize the window to 1000 by 600, and press Space again.
+- Right answer: the card, the route and the preview are those under the crosshair, which reads "Spillways 17 → 16, Room 80 → 34". README.md says that a preview is exactly the route that the stroke then gives, and that a tool stays under the pointer however the view moves.
+- What it did: the crosshair was at (500, 300), but the route and its preview began near (640, 360), and the card read "Spillways 8 → 7, Room 198 → 178". Space left that rim alone, and notched lip 991, under the crosshair, from 27 to 15.
+
+**2. In a browser that has no WebGPU, Space carves a hill that can't be seen.**
+
+- Input: open the page in Chromium with WebGPU unavailable, so that it says "This page needs a browser that has WebGPU." Press Space twice, and reload.
+- Right answer: no rim changes, as in the first bug of the review above. That one needs a GPU that's been lost. This one needs none ever to have been found, and the mouse did no harm.
+- What it did: with no hill drawn, it notched lip 991 from 27 to 15, and saved that. After the reload the notch was there, and Undo was disabled.
+
+### For the owner to decide
+
+- **A double click on a dialog's button carves the hill behind it.** At 880 by 520, notch lip 1624 at (440, 360), ask for a new hill, and double-click Cancel. The second click notches lip 1293, which the dialog had hidden. Z takes that back, and the first notch can no longer be undone. A double click on "Start anew" carves the new hill.
+- **Back can bring up an old hill that's no longer saved, with only one tab open.** Play, go to another page, open the hill's address again in that tab, notch a rim, and go Back twice. The notch isn't shown, and the page says that it "has been opened in another tab". What's carved there isn't kept. A reload brings back the newer hill, which the notice doesn't say.
+- **Holding a spring to see its route changes its color.** README.md says that a held spring shows its route. Hold the highest one still for five seconds and let go, and it's gold, since a tap has no time limit.
+- **A strong stream can keep running where no route is drawn.** README.md promises a true route only on a hill at rest, and names only growth as turning one. On seed 9, with every rim at 1 and growth off, 12 lips that were no route's spillways each carried 20 drops a second after 20 minutes. With the springs gathered near the summit and no carving, 10 of 40 hills had such lips, with at most 60 drops a minute on each. None of 150 untouched hills had any.
+
+### What was tried
+
+- The built page in Chromium: Back and Forward, blocked storage, no WebGPU, a phone that's turned, a 4K window at three times the density, late and sliding pinches, a finger on the hill with another on the toolbar, letting go over the toolbar, keys after the Undo button has lost the focus, Ctrl with the other shortcuts, Ctrl+Shift+Z, and Ctrl+Z on a Russian layout.
+- Saves made by the builds of 1d48812 and db351a8. Both opened, with every value the same.
+- A day of idle play on the first hill. Its save stayed near 100 KB, and could be restored.
+- The eight routes at every tick for 30 or 60 seconds, with growth off, on over 200 hills: untouched, aged, carved, and with the springs gathered. None flickered.
+- 600 random presses and undos on a hill that was half an hour old. Six left a basin 3 or 4 steps low, in a large lake where other basins stood higher than before. That isn't counted as a bug.
+- Every lip of ten hills. A tool can reach each, apart from up to five on a hill that lie under a spring.
+- Not tried: a real GPU, a real phone, or any browser but Chromium.
