@@ -1,6 +1,6 @@
 // These press on what lies over the hill, and then read the hill from its save.
 import test_tabs { BrowserTab, css, wait }
-import ./sights { open_paused, saved_world }
+import ./sights { click_at, open_paused, saved_world }
 import ./world { World }
 
 with test_tabs
@@ -25,12 +25,6 @@ fn changes(tab: BrowserTab) -> List<Int> {
       lip => now.hill.stone.rise(lip) - first.hill.stone.rise(lip),
     )
     .filter(change => change != 0)
-}
-
-fn click_at(tab: BrowserTab, x: F64, y: F64) {
-  tab.point_at(css("canvas"), x, y)
-  tab.pointer_down()
-  tab.pointer_up()
 }
 
 test "a click on the totals, the card or the hint carves nothing, and one in plain view does" {

@@ -14,15 +14,20 @@ pub data Sight { tab: BrowserTab, middle: Vec2 = vec2(44, 26), scale: F32 = 8 }
 
 // The page is paused before its first tick, so it shows just what `World(1)` or its save holds.
 pub fn open_paused(browser: Str = "tab") -> Sight {
+  Sight { tab: open_paused_at(width, height, browser: browser) }
+}
+
+pub fn open_paused_at(across: Int, down: Int, browser: Str = "tab", save: Str? = none) -> BrowserTab {
   tab = open_blank_tab(browser: browser)
   tab.add_gpu()
-  tab.resize(width, height)
+  tab.resize(across, down)
+  if save is not none { tab.store(:local, "hill", save) }
   tab.set_frame_rate(4)
   tab.set_gpu_drawing(false)
   tab.visit("/")
   tab.click("Pause")
   wait(500ms)
-  Sight { tab }
+  tab
 }
 
 pub fn Sight.reload_paused(self) {
@@ -105,6 +110,21 @@ pub fn saved_text(tab: BrowserTab) -> Text {
 
 pub fn saved_world(tab: BrowserTab) -> World {
   World.restore(json.decode_saved<SavedWorld>(saved_text(tab))) else panic("the save is unsound")
+}
+
+pub fn click_at(tab: BrowserTab, x: F64, y: F64) {
+  tab.point_at(css("canvas"), x, y)
+  tab.pointer_down()
+  tab.pointer_up()
+}
+
+// Each lip that isn't as its hill grew, with its rise then and now, as saved two seconds from now.
+pub fn moved_rims(tab: BrowserTab) -> List<(Int, Int, Int)> {
+  wait(2s)
+  kept = saved_world(tab)
+  List
+    .filled_by(kept.first_rises.size, lip => (Int(lip), kept.first_rises[lip], kept.hill.stone.rise(lip)))
+    .filter(((_, first, now)) => now != first)
 }
 
 // Each channel goes from 0 to 255.
