@@ -1,5 +1,6 @@
 // These press on what lies over the hill, and then read the hill from its save.
 import test_tabs { BrowserTab, css, wait }
+import ./devices { Device, Pointer }
 import ./sights { click_at, open_paused, saved_world }
 import ./world { World }
 
@@ -72,47 +73,10 @@ test "a tap on a phone's hint carves nothing" {
   expect changes(tab) == []
 }
 
-type Device = mouse | finger | keys
-
-// `aim` is where the crosshair is, in a window of 800 by 400.
-type Pointer { tab: BrowserTab, device: Device, aim: (F64, F64) = (400.0, 200.0) }
-
-fn Pointer.press_at(edit self, x: F64, y: F64) {
-  if @device == :finger { return @tab.finger_down(css("canvas"), x, y) }
-  @move_to(x, y)
-  if @device == :mouse { @tab.pointer_down() } else { @tab.key_down("space") }
-}
-
-fn Pointer.move_to(edit self, x: F64, y: F64) {
-  match @device {
-    :mouse => @tab.point_at(css("canvas"), x, y)
-    :finger => @tab.finger_move(css("canvas"), x, y)
-    :keys => {
-      while (x - @aim.0).abs() > 4.0 {
-        @tab.press_in(css("canvas"), if x < @aim.0 { "shift+left" } else { "shift+right" })
-        @aim.0 += if x < @aim.0 { -8.0 } else { 8.0 }
-      }
-
-      while (y - @aim.1).abs() > 4.0 {
-        @tab.press_in(css("canvas"), if y < @aim.1 { "shift+up" } else { "shift+down" })
-        @aim.1 += if y < @aim.1 { -8.0 } else { 8.0 }
-      }
-    }
-  }
-}
-
-fn Pointer.lift(self) {
-  match @device {
-    :mouse => @tab.pointer_up()
-    :finger => @tab.finger_up()
-    :keys => @tab.key_up("space")
-  }
-}
-
 test "no pointer changes the hill from any panel, though it's held and then dragged off" {
   set_time_limit(48m)
   (device, tab) = (each(Device.mouse, :finger, :keys), open_zoomed(800, 400))
-  var pointer = Pointer { tab, device }
+  var pointer = Pointer { tab, device, aim: (400.0, 200.0) }
 
   // This brings up a notice and the card.
   tab.set_storage_full(true)
