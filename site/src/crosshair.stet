@@ -28,7 +28,7 @@ pub fn press_key(event: KeyEvent) -> Bool {
     "ArrowDown" if event.shift => move_by(0.0, step)
     // The first press only shows it, so that nobody carves blind.
     " " if not @is_shown => move_by(0.0, 0.0)
-    " " => if not event.repeat { play.press(@pointer) }
+    " " => if not event.repeat { play.press(button(event)) }
     else => return false
   }
 
@@ -37,7 +37,7 @@ pub fn press_key(event: KeyEvent) -> Bool {
 }
 
 pub fn lift_key(event: KeyEvent) {
-  if event.key == " " and @is_shown { play.lift(@pointer) }
+  if event.key == " " and @is_shown { play.lift(button(event)) }
 }
 
 // Call this when the hill loses the focus, since Space's release would then go unheard.
@@ -45,6 +45,8 @@ pub fn put_away() {
   if @is_shown { play.cancel(@pointer) }
   @is_shown = false
 }
+
+fn button(space: KeyEvent) -> PointerEvent { PointerEvent { ..@pointer, time_stamp: space.time_stamp } }
 
 fn move_by(across: F64, down: F64) {
   @offset =

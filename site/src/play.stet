@@ -90,7 +90,7 @@ pub fn undo() { @controls.undo(edit @world) }
 pub fn turn_wheel(event: PointerEvent) { @controls.turn_wheel(event, @world) }
 
 pub fn press(event: PointerEvent) {
-  @controls.press(event, edit @world, is_on_panel: panels.cover(event.x, event.y))
+  @controls.press(event, edit @world, is_on_panel: panels.cover(event.x, event.y, event.time_stamp))
 }
 
 pub fn move(event: PointerEvent) {
@@ -103,5 +103,5 @@ pub fn cancel(event: PointerEvent) { @controls.cancel(event) }
 pub fn leave(event: PointerEvent) { @controls.leave(event) }
 
 fn look_for_panel() {
-  @can_press = @hand.lip is not none and @controls.spot is some((x, y)) and not panels.cover(x, y)
+  @can_press = @hand.lip is not none and @controls.spot is some((x, y)) and not panels.cover(x, y, window.performance.now())
 }

@@ -190,6 +190,7 @@ test "a new hill leaves nothing to take back, unless it's canceled" {
   for label in ["New hill", "Cancel", "Undo"] { sight.tab.click(label) }
   expect height_of(sight, lip) == 19
 
+  wait(1s)
   tap_lip(sight, lip)
   expect not sight.tab.is_disabled("Undo")
   for label in ["New hill", "Start anew"] { sight.tab.click(label) }
