@@ -1,0 +1,38 @@
+// These hold and tap the highest spring, in a window of 880 by 520.
+import test_tabs { BrowserTab, wait }
+import ./devices { Device, Pointer }
+import ./rules/drops { Dye }
+import ./sights { click_at, moved_rims, open_paused_at, saved_world }
+
+with test_tabs
+
+fn dye_after(edit pointer: Pointer, held_for: Duration) -> Dye {
+  pointer.press_at(434.0, 56.0)
+  wait(held_for)
+  pointer.lift()
+  wait(2s)
+  saved_world(pointer.tab).springs[0].dye
+}
+
+fn pointer_on(tab: BrowserTab, device: Device) -> Pointer {
+  Pointer { tab, device, aim: (440.0, 260.0) }
+}
+
+test "a spring that's held keeps its color, and one that's tapped changes it, at any pace" {
+  set_time_limit(12m)
+  tab = open_paused_at(880, 520)
+  var mouse = pointer_on(tab, :mouse)
+  var finger = pointer_on(tab, :finger)
+  var keys = pointer_on(tab, :keys)
+  click_at(tab, 440.0, 360.0)
+  expect dye_after(edit mouse, 5s) == :turquoise
+  tab.press("z")
+  expect moved_rims(tab) == []
+
+  expect dye_after(edit finger, 1s) == :turquoise
+  expect dye_after(edit keys, 1s) == :turquoise
+  expect dye_after(edit keys, 250ms) == :gold
+  tab.press("f")
+  expect dye_after(edit mouse, 250ms) == :rose
+  expect dye_after(edit finger, 250ms) == :indigo
+}
