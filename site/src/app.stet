@@ -38,6 +38,9 @@ claim before Controls.press(_, event, _, is_on_panel) {
   }
 }
 
+// Nothing but letting go gives a spring a new color.
+claim never uses World.change_dye except [Controls.lift]
+
 // Nothing splits a press in two, and nothing but Undo brings water back from the sea.
 claim never uses World.begin_press except [Controls.press]
 claim never uses Hill.refill except [Controls.undo]

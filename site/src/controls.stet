@@ -4,13 +4,15 @@ import ./camera { Camera }
 import ./hand { Hand }
 import ./world { World }
 
-// `spot` is where the hand is in the window.
+// `spot` is where the hand is in the window. `pressed_at` is the time stamp of its latest press.
 pub type Controls {
   pub readonly camera: Camera,
   pub hand: Hand,
   pointers: gestures.Pointers,
   pub readonly spot: (F64, F64)? = none,
+  pressed_at: F64 = 0.0,
 }
+  claim every pub method except [press] { identical(@pressed_at, old @pressed_at) }
 
 pub fn Controls.new() -> Controls {
   Controls { camera: Camera(), hand: Hand(), pointers: gestures.Pointers() }
@@ -49,6 +51,7 @@ pub fn Controls.press(
   // A press on a panel takes hold of no rim and no spring.
   claim if is_on_panel { not @hand.is_at_work() }
   claim identical(world.hill, old world.hill) and world.springs == old world.springs
+  claim if @hand.is_at_work() { identical(@pressed_at, event.time_stamp) }
 
   // Whatever the hand goes on to change can be taken back.
   claim before Hand.press(_, _, _) { World.begin_press called }
@@ -59,7 +62,7 @@ pub fn Controls.press(
   } else if is_on_panel and @hand.tool != :look {
     @hand.let_go(world)
   } else {
-    @spot = (event.x, event.y)
+    (@spot, @pressed_at) = ((event.x, event.y), event.time_stamp)
     world.begin_press()
     @hand.press(@camera.point_under(event.x, event.y), world)
   }
@@ -76,6 +79,9 @@ pub fn Controls.move(edit self, event: PointerEvent, edit world: World) {
 }
 
 pub fn Controls.lift(edit self, event: PointerEvent, edit world: World) {
+  // Letting go changes a spring only within half a second of pressing it.
+  claim event.time_stamp - @pressed_at <= 500.0 or world.springs == old world.springs
+
   was_tap = @pointers.lift(event)
   if @pointers.count() == 0 { @hand.lift(was_tap, edit world) }
 }

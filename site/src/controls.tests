@@ -2,6 +2,7 @@
 import random
 import shading { Vec2, vec2 }
 import ./hand { Tool }
+import ./outlook { Outlook }
 
 type Across = Int where 0 <= it < 880
 type Down = Int where 0 <= it < 520
@@ -89,4 +90,16 @@ test "however the view moves, the hand stays under the pointer, and carves only 
     expect carved_lips(before, scene).all(lip => passes_by(scene, lip, from, to))
     expect controls.hand.position == to
   }
+}
+
+test "a held spring shows its route, and its events' times alone say whether that was a tap" {
+  (held_ms, frame_seconds) = (each(0.0, 500.0, 501.0, 5000.0), each(0.0, 5.0))
+  var scene = World(1), controls = in_a_window(scene)
+  controls.press(PointerEvent { ..mouse_at(434, 56), time_stamp: 9000.0 }, edit scene)
+  controls.pass_time(frame_seconds, edit scene)
+  controls.move(mouse_at(435, 56), edit scene)
+  expect Outlook(scene, controls.hand, false, false).streams.size == 1
+  controls.lift(PointerEvent { ..mouse_at(435, 56), time_stamp: 9000.0 + held_ms }, edit scene)
+  expect scene.springs[0].dye == (if held_ms > 500.0 { :turquoise } else { :gold })
+  expect scene.is_edited == (held_ms <= 500.0)
 }

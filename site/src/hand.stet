@@ -170,6 +170,7 @@ pub fn Hand.lift(edit self, was_tap: Bool, edit world: World) {
   claim never panics
   claim @fits(world)
   claim (old self).may_change(old world, world) and @grip == :empty
+  claim was_tap or world.springs == old world.springs
 
   if @grip == :poised { @strike(edit world) }
   if was_tap and @grip is :carrying(spring) { world.change_dye(spring) }
