@@ -4,6 +4,8 @@ import ./camera { Camera }
 import ./hand { Hand }
 import ./world { World }
 
+const longest_tap_ms = 500.0
+
 // `spot` is where the hand is in the window. `pressed_at` is the time stamp of its latest press.
 pub type Controls {
   pub readonly camera: Camera,
@@ -82,7 +84,7 @@ pub fn Controls.lift(edit self, event: PointerEvent, edit world: World) {
   // Letting go changes a spring only within half a second of pressing it.
   claim event.time_stamp - @pressed_at <= 500.0 or world.springs == old world.springs
 
-  was_tap = @pointers.lift(event)
+  was_tap = @pointers.lift(event) and event.time_stamp - @pressed_at <= longest_tap_ms
   if @pointers.count() == 0 { @hand.lift(was_tap, edit world) }
 }
 
