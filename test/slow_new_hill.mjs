@@ -1,6 +1,6 @@
 #!/usr/bin/env node
-// A page test's clock stands still while a hill grows. Here the growing takes over half a second,
-// and the rest of a double click has to wait for it.
+// A page test's clock stands still while a hill grows. Here the growing takes over half a second.
+// The rest of a double click has to wait for it, and so does a later click on the frozen picture.
 import assert from "node:assert/strict";
 import { onFirstHill } from "./support/chromium.mjs";
 
@@ -18,7 +18,7 @@ await onFirstHill(async (page) => {
 
   await page.send("Emulation.setCPUThrottlingRate", { rate: 10 });
   const start = Date.now();
-  await page.mouse(...click(0), ...click(200));
+  await page.mouse(...click(0), ...click(200), ...click(700));
   assert(Date.now() - start > 800, "the hill grew too quickly to show anything");
   await page.send("Emulation.setCPUThrottlingRate", { rate: 1 });
 
