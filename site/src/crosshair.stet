@@ -46,7 +46,9 @@ pub fn put_away() {
   @is_shown = false
 }
 
-fn button(space: KeyEvent) -> PointerEvent { PointerEvent { ..@pointer, time_stamp: space.time_stamp } }
+fn button(space: KeyEvent) -> PointerEvent {
+  PointerEvent { ..@pointer, time_stamp: space.time_stamp }
+}
 
 fn move_by(across: F64, down: F64) {
   @offset =

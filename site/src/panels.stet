@@ -10,13 +10,10 @@ var closed_at: F64? = none
 // A dialog keeps its clicks from bubbling, so they're heard on their way down. One that a key makes
 // has a `detail` of 0.
 pub fn watch_for_closing() {
-  document.on_click(
-    click => {
-      closer = click.target_element?.closest("dialog, .alert button")
-      if closer is not none and click.detail > 0 { @closed_at = window.performance.now() }
-    },
-    capture: true,
-  )
+  document.on_click(click => {
+    closer = click.target_element?.closest("dialog, .alert button")
+    if closer is not none and click.detail > 0 { @closed_at = window.performance.now() }
+  }, capture: true)
 }
 
 // Whether any is drawn at this point of the window. One that a click has just closed counts as

@@ -17,7 +17,12 @@ pub fn open_paused(browser: Str = "tab") -> Sight {
   Sight { tab: open_paused_at(width, height, browser: browser) }
 }
 
-pub fn open_paused_at(across: Int, down: Int, browser: Str = "tab", save: Str? = none) -> BrowserTab {
+pub fn open_paused_at(
+  across: Int,
+  down: Int,
+  browser: Str = "tab",
+  save: Str? = none,
+) -> BrowserTab {
   tab = open_blank_tab(browser: browser)
   tab.add_gpu()
   tab.resize(across, down)
@@ -123,7 +128,10 @@ pub fn moved_rims(tab: BrowserTab) -> List<(Int, Int, Int)> {
   wait(2s)
   kept = saved_world(tab)
   List
-    .filled_by(kept.first_rises.size, lip => (Int(lip), kept.first_rises[lip], kept.hill.stone.rise(lip)))
+    .filled_by(
+      kept.first_rises.size,
+      lip => (Int(lip), kept.first_rises[lip], kept.hill.stone.rise(lip)),
+    )
     .filter(((_, first, now)) => now != first)
 }
 
