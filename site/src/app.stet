@@ -38,7 +38,10 @@ claim before Controls.press(_, event, _, is_on_panel) {
   }
 }
 
-// Nothing but letting go gives a spring a new color.
+// Rims and springs are changed only by way of the controls, whose claims say when.
+claim never uses World.carve except [Controls.move, Controls.pass_time, Controls.lift]
+claim never uses World.move_spring except [Controls.move]
+claim never uses World.undo except [Controls.undo]
 claim never uses World.change_dye except [Controls.lift]
 
 // Nothing splits a press in two, and nothing but Undo brings water back from the sea.
@@ -53,6 +56,7 @@ type GpuState = starting | running | missing | lost
 
 var screen: HTMLCanvasElement? = none
 var gpu_state = GpuState.starting
+live can_draw = @gpu_state == :running and autosave.is_visible
 
 // A browser may take its GPU away, as after a long sleep, and then have none for a while.
 task find_gpu {
@@ -70,7 +74,7 @@ task find_gpu {
 }
 
 task animate {
-  run while @gpu_state == :running and autosave.is_visible and @screen is some(canvas)
+  run while @can_draw and @screen is some(canvas)
 
   var last_frame = await Window.next_frame()
   loop {
@@ -81,6 +85,12 @@ task animate {
     last_frame = now
     play.draw(canvas)
   }
+}
+
+task go_dark {
+  run while not @can_draw
+
+  play.lose_picture()
 }
 
 view Page() {

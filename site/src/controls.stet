@@ -1,24 +1,49 @@
 // Turns the window's pointer events into moves of the hand and of the view.
 import extra/gestures { Motion }
 import ./camera { Camera }
-import ./hand { Hand }
+import ./hand { Hand, Tool }
 import ./world { World }
 
 const longest_tap_ms = 500.0
 
 // `spot` is where the hand is in the window. `pressed_at` is the time stamp of its latest press.
+// `drawn_since` is when the hill's picture appeared, on the same clock, or none while there isn't
+// one.
 pub type Controls {
   pub readonly camera: Camera,
-  pub hand: Hand,
+  pub readonly hand: Hand,
   pointers: gestures.Pointers,
   pub readonly spot: (F64, F64)? = none,
   pressed_at: F64 = 0.0,
+  drawn_since: F64? = none,
 }
+  // No tool has hold of a hill that isn't drawn.
+  claim @drawn_since is not none or not @hand.is_at_work()
   claim every pub method except [press] { identical(@pressed_at, old @pressed_at) }
 
 pub fn Controls.new() -> Controls {
   Controls { camera: Camera(), hand: Hand(), pointers: gestures.Pointers() }
 }
+
+pub fn Controls.is_drawn(self) -> Bool { @drawn_since is not none }
+
+pub fn Controls.show_picture(edit self, time_stamp: F64) {
+  if not @is_drawn() { @drawn_since = time_stamp }
+}
+
+pub fn Controls.lose_picture(edit self) {
+  claim not @is_drawn()
+
+  @drawn_since = none
+}
+
+// Forgets every rim and spring, since the hill is about to be replaced.
+pub fn Controls.leave_hill(edit self) {
+  @lose_picture()
+  @hand.leave()
+}
+
+pub fn Controls.choose(edit self, tool: Tool, world: World) { @hand.choose(tool, world) }
 
 pub fn Controls.resize(edit self, width: F64, height: F64, world: World) {
   @camera.resize(width, height)
@@ -40,6 +65,8 @@ pub fn Controls.turn_wheel(edit self, event: PointerEvent, world: World) {
 }
 
 pub fn Controls.pass_time(edit self, seconds: F64, edit world: World) {
+  claim old @hand.is_at_work() or identical(world, old world)
+
   @hand.pass_time(seconds, edit world)
 }
 
@@ -54,6 +81,9 @@ pub fn Controls.press(
   claim if is_on_panel { not @hand.is_at_work() }
   claim identical(world.hill, old world.hill) and world.springs == old world.springs
   claim if @hand.is_at_work() { identical(@pressed_at, event.time_stamp) }
+
+  // Nor does one that began before the picture appeared, and has been waiting for the page.
+  claim if @hand.is_at_work() { @drawn_since is some(since) and since <= event.time_stamp }
 
   // Whatever the hand goes on to change can be taken back.
   claim before Hand.press(_, _, _) { World.begin_press called }
@@ -71,6 +101,8 @@ pub fn Controls.press(
 }
 
 pub fn Controls.move(edit self, event: PointerEvent, edit world: World) {
+  claim old @hand.is_at_work() or identical(world, old world)
+
   if @pointers.count() > 0 {
     motion = @pointers.move(event) else return
     if @hand.grip == :panning { @move_view(motion, world) }
@@ -81,6 +113,8 @@ pub fn Controls.move(edit self, event: PointerEvent, edit world: World) {
 }
 
 pub fn Controls.lift(edit self, event: PointerEvent, edit world: World) {
+  claim old @hand.is_at_work() or identical(world, old world)
+
   // Letting go changes a spring only within half a second of pressing it.
   claim event.time_stamp - @pressed_at <= 500.0 or world.springs == old world.springs
 
@@ -92,6 +126,7 @@ pub fn Controls.can_undo(self, world: World) -> Bool { @pointers.count() == 0 an
 
 pub fn Controls.undo(self, edit world: World) {
   claim if @pointers.count() > 0 or not (old world).can_undo() { identical(world, old world) }
+  claim @is_drawn() or identical(world, old world)
 
   if @can_undo(world) { world.undo() }
 }

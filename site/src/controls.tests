@@ -10,6 +10,7 @@ type Down = Int where 0 <= it < 520
 pub fn in_a_window(scene: World) -> Controls {
   var controls = Controls()
   controls.resize(880.0, 520.0, scene)
+  controls.show_picture(0.0)
   controls
 }
 
@@ -70,7 +71,7 @@ test "however the view moves, the hand stays under the pointer, and carves only 
     (before, last) = (copy scene, copy mouse)
     (x, y) = (rng.below(880), rng.below(520))
     match rng.below(8) {
-      0 => controls.hand.choose(Tool.all[rng.below(3)], scene)
+      0 => controls.choose(Tool.all[rng.below(3)], scene)
       1 => controls.move_view(Motion { x: F64(x), y: F64(y), scale: rng.float() * 3.0 }, scene)
       2 => controls.resize(F64(880 + x), F64(520 + y), scene)
       3 => controls.pass_time(0.5, edit scene)

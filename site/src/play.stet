@@ -48,7 +48,7 @@ pub fn set_crust(grows: Bool) { @world.grows_crust = grows }
 
 pub fn start_over(seed: Int) {
   grows = @world.grows_crust
-  @controls.hand.leave()
+  @controls.leave_hill()
   @world = World(seed)
   @looks = Looks(@world)
   set_crust(grows)
@@ -75,7 +75,10 @@ pub fn draw(canvas: HTMLCanvasElement) {
   graphics.resize_to_display(canvas)
   @controls.resize(F64(canvas.client_width), F64(canvas.client_height), @world)
   scene.draw(@world, @looks, canvas, @camera.in_view(), F32(@unspent))
+  @controls.show_picture(window.performance.now())
 }
+
+pub fn lose_picture() { @controls.lose_picture() }
 
 // ## The view and the pointer
 
@@ -85,7 +88,7 @@ pub fn zoom_by(scale: F64) {
   move_view(Motion { x: @camera.width / 2.0, y: @camera.height / 2.0, scale })
 }
 
-pub fn choose(tool: Tool) { @controls.hand.choose(tool, @world) }
+pub fn choose(tool: Tool) { @controls.choose(tool, @world) }
 pub fn undo() { @controls.undo(edit @world) }
 pub fn turn_wheel(event: PointerEvent) { @controls.turn_wheel(event, @world) }
 
@@ -103,5 +106,7 @@ pub fn cancel(event: PointerEvent) { @controls.cancel(event) }
 pub fn leave(event: PointerEvent) { @controls.leave(event) }
 
 fn look_for_panel() {
-  @can_press = @hand.lip is not none and @controls.spot is some((x, y)) and not panels.cover(x, y, window.performance.now())
+  @can_press = @hand.lip is not none
+    and @controls.spot is some((x, y))
+    and not panels.cover(x, y, window.performance.now())
 }

@@ -98,7 +98,7 @@ fn somewhere(scene: World, edit rng: Rng) -> Vec2 {
 
 // A tap, a hold or a drag, which a key, a second finger or the browser may cut short.
 fn make_press(edit scene: World, edit controls: Controls, edit rng: Rng) -> Memory {
-  controls.hand.choose(Tool.all[rng.below(3)], scene)
+  controls.choose(Tool.all[rng.below(3)], scene)
   var memory = Memory { before: scene }, mouse = over(somewhere(scene, edit rng))
   controls.press(mouse, edit scene)
   for left in reverse 0..=rng.below(4) {
@@ -108,7 +108,7 @@ fn make_press(edit scene: World, edit controls: Controls, edit rng: Rng) -> Memo
     match (left, rng.below(8)) {
       (0, 0) => controls.cancel(mouse)
       (0, _) => controls.lift(mouse, edit scene)
-      (_, 0) => controls.hand.choose(Tool.all[rng.below(3)], scene)
+      (_, 0) => controls.choose(Tool.all[rng.below(3)], scene)
       (_, 1) => {
         controls.press(PointerEvent { ..mouse, id: 7 }, edit scene)
         controls.lift(PointerEvent { ..mouse, id: 7 }, edit scene)
