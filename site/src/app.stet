@@ -76,6 +76,8 @@ task find_gpu {
 task animate {
   run while @can_draw and @screen is some(canvas)
 
+  // Tools and Undo wait for the picture, so it's back as soon as the GPU is.
+  play.draw(canvas)
   var last_frame = await Window.next_frame()
   loop {
     now = await Window.next_frame()

@@ -31,15 +31,17 @@ pub fn Controls.show_picture(edit self, time_stamp: F64) {
   if not @is_drawn() { @drawn_since = time_stamp }
 }
 
-pub fn Controls.lose_picture(edit self) {
+// Any press that's held ends here, with no last stroke.
+pub fn Controls.lose_picture(edit self, world: World) {
   claim not @is_drawn()
 
-  @drawn_since = none
+  @hand.let_go(world)
+  (@drawn_since, @pointers) = (none, gestures.Pointers())
 }
 
 // Forgets every rim and spring, since the hill is about to be replaced.
-pub fn Controls.leave_hill(edit self) {
-  @lose_picture()
+pub fn Controls.leave_hill(edit self, world: World) {
+  @lose_picture(world)
   @hand.leave()
 }
 
@@ -88,10 +90,11 @@ pub fn Controls.press(
   // Whatever the hand goes on to change can be taken back.
   claim before Hand.press(_, _, _) { World.begin_press called }
 
+  is_unseen = not (@drawn_since is some(since) and since <= event.time_stamp)
   @pointers.press(event)
   if event.button != 0 or @pointers.count() != 1 {
     @hand.start_panning()
-  } else if is_on_panel and @hand.tool != :look {
+  } else if (is_on_panel or is_unseen) and @hand.tool != :look {
     @hand.let_go(world)
   } else {
     (@spot, @pressed_at) = ((event.x, event.y), event.time_stamp)
@@ -122,7 +125,9 @@ pub fn Controls.lift(edit self, event: PointerEvent, edit world: World) {
   if @pointers.count() == 0 { @hand.lift(was_tap, edit world) }
 }
 
-pub fn Controls.can_undo(self, world: World) -> Bool { @pointers.count() == 0 and world.can_undo() }
+pub fn Controls.can_undo(self, world: World) -> Bool {
+  @is_drawn() and @pointers.count() == 0 and world.can_undo()
+}
 
 pub fn Controls.undo(self, edit world: World) {
   claim if @pointers.count() > 0 or not (old world).can_undo() { identical(world, old world) }

@@ -31,7 +31,7 @@ live courses = Courses(@outlook)
 var looks = Looks(@world)
 var controls = Controls()
 
-// Whether a press would reach a rim. That takes a pointer that's here, and not on a panel.
+// Whether a press would reach a rim. That takes a picture, and a pointer that's not on a panel.
 var can_press = false
 
 // The part of a tick that has passed since the last whole one.
@@ -48,7 +48,7 @@ pub fn set_crust(grows: Bool) { @world.grows_crust = grows }
 
 pub fn start_over(seed: Int) {
   grows = @world.grows_crust
-  @controls.leave_hill()
+  @controls.leave_hill(@world)
   @world = World(seed)
   @looks = Looks(@world)
   set_crust(grows)
@@ -78,7 +78,10 @@ pub fn draw(canvas: HTMLCanvasElement) {
   @controls.show_picture(window.performance.now())
 }
 
-pub fn lose_picture() { @controls.lose_picture() }
+pub fn lose_picture() {
+  @controls.lose_picture(@world)
+  @can_press = false
+}
 
 // ## The view and the pointer
 
@@ -106,7 +109,8 @@ pub fn cancel(event: PointerEvent) { @controls.cancel(event) }
 pub fn leave(event: PointerEvent) { @controls.leave(event) }
 
 fn look_for_panel() {
-  @can_press = @hand.lip is not none
+  @can_press = @controls.is_drawn()
+    and @hand.lip is not none
     and @controls.spot is some((x, y))
     and not panels.cover(x, y, window.performance.now())
 }
