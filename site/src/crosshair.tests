@@ -1,7 +1,7 @@
-// These play with the keys alone. In their window, each step of the crosshair is one unit.
+// These play with the keys alone. In a Sight's window, each step of the crosshair is one unit.
 import shading { Vec2, vec2 }
-import test_tabs { css, wait }
-import ./sights { Sight, open_paused, saved_world }
+import test_tabs { BrowserTab, css, wait }
+import ./sights { Sight, moved_rims, open_paused, open_paused_at, saved_world }
 
 with test_tabs
 
@@ -98,4 +98,26 @@ test "a tool that Space holds down is dropped when the hill loses the focus" {
   expect sight.tab.count(css(".crosshair")) == 0
   sight.point_at(point_of((1, -2)))
   expect card(sight) == uncarved
+}
+
+fn center_of_crosshair(tab: BrowserTab) -> (F64, F64) {
+  box = tab.bounding_box(css(".crosshair"))
+  (box.x + box.width / 2.0, box.y + box.height / 2.0)
+}
+
+// The route's spillways and room, and the rim's height.
+fn previewed(tab: BrowserTab) -> List<Text> { tab.texts(css(":is(.route, .rim) dd"))[..3] }
+
+test "after a resize, the card is still the crosshair's, and Space carves the rim that it previews" {
+  set_time_limit(12m)
+  tab = open_paused_at(1280, 720)
+  tab.press_in(css("canvas"), "space")
+  expect previewed(tab) == ["17 → 16", "80 → 34", "27 → 15"]
+  tab.resize(1000, 600)
+  wait(250ms)
+  expect center_of_crosshair(tab) == (500.0, 300.0)
+  expect previewed(tab) == ["17 → 16", "80 → 34", "27 → 15"]
+  tab.press("space")
+  expect moved_rims(tab) == [(991, 27, 15)]
+  expect previewed(tab).map(figure => Text(figure.cut(' ').0)) == ["16", "34", "15"]
 }
