@@ -121,3 +121,51 @@ test "after a resize, the card is still the crosshair's, and Space carves the ri
   expect moved_rims(tab) == [(991, 27, 15)]
   expect previewed(tab).map(figure => Text(figure.cut(' ').0)) == ["16", "34", "15"]
 }
+
+type Upset = shrink | squeeze | zoom | mouse_moves | mouse_leaves | mouse_is_held
+
+test "whatever else happens, a crosshair that's shown has the card that a mouse would have there" {
+  set_time_limit(24m)
+  sight = open_paused()
+  tab = sight.tab
+  for upset in Upset.all {
+    tab.resize(880, 520)
+    tab.point_at(css("canvas"), 300.0, 200.0)
+    if upset == :mouse_is_held { tab.pointer_down() }
+    wait(250ms)
+    walk(sight, 2, 1)
+    match upset {
+      :shrink => tab.resize(704, 416)
+      :squeeze => tab.resize(880, 440)
+      :zoom => tab.press_in(css("canvas"), "+")
+      :mouse_moves => tab.point_at(css("canvas"), 320.0, 220.0)
+      :mouse_leaves => tab.hover("Look")
+      :mouse_is_held => tab.pointer_up()
+    }
+
+    wait(250ms)
+
+    // Only the mouse, on the hill, takes over from it.
+    expect tab.count(css(".crosshair"))
+      == (if upset is :mouse_moves | :mouse_is_held { 0 } else { 1 })
+    if tab.count(css(".crosshair")) == 0 { continue }
+    (shown, (x, y)) = (card(sight), center_of_crosshair(tab))
+    tab.point_at(css("canvas"), x, y)
+    expect shown.size == 1 and shown == card(sight)
+  }
+}
+
+test "a resize with Space held is no drag, and the tool keeps a rim that stays under it" {
+  set_time_limit(24m)
+  (steps, sight) = (each(0, 12), Sight { tab: open_paused_at(880, 520) })
+  sight.tab.press_in(css("canvas"), "space")
+  walk(sight, steps, 0)
+  sight.tab.press("2")
+  sight.tab.key_down("space")
+  wait(250ms)
+  sight.tab.resize(704, 416)
+  wait(500ms)
+  sight.tab.key_up("space")
+  expect moved_rims(sight.tab).map(((_, first, now)) => now - first)
+    == [if steps == 0 { 24 } else { 12 }]
+}
