@@ -77,16 +77,27 @@ task animate {
   run while @can_draw and @screen is some(canvas)
 
   // Tools and Undo wait for the picture, so it's back as soon as the GPU is.
-  play.draw(canvas)
+  show_frame(canvas, 0.0)
   var last_frame = await Window.next_frame()
   loop {
     now = await Window.next_frame()
 
     // A device that sleeps gets no frames, so the gap is limited.
-    play.pass_time(min((now - last_frame) / 1000.0, 0.25))
+    show_frame(canvas, min((now - last_frame) / 1000.0, 0.25))
     last_frame = now
-    play.draw(canvas)
   }
+}
+
+// The size comes first, so that what's carved and marked is what's now under the pointer.
+fn show_frame(canvas: HTMLCanvasElement, seconds: F64) {
+  (width, height) = (F64(canvas.client_width), F64(canvas.client_height))
+  play.resize(
+    width,
+    height,
+    if crosshair.is_shown { crosshair.pointer_in(width, height) } else { none },
+  )
+  play.pass_time(seconds)
+  play.draw(canvas)
 }
 
 task go_dark {
@@ -114,10 +125,13 @@ view Page() {
         crosshair.put_away()
         play.press(event)
       }
-      on.pointermove={play.move(event)}
+      on.pointermove={
+        if not play.is_pressed { crosshair.put_away() }
+        play.move(event)
+      }
       on.pointerup={play.lift(event)}
       on.pointercancel={play.cancel(event)}
-      on.pointerleave={play.leave(event)}
+      on.pointerleave={if not crosshair.is_shown { play.leave(event) }}
       on.contextmenu={event.prevent_default()}
       on.wheel.prevent={play.turn_wheel(event)}
     ></canvas>

@@ -27,6 +27,8 @@ pub fn Controls.new() -> Controls {
 
 pub fn Controls.is_drawn(self) -> Bool { @drawn_since is not none }
 
+pub fn Controls.is_pressed(self) -> Bool { @pointers.count() > 0 }
+
 pub fn Controls.show_picture(edit self, time_stamp: F64) {
   if not @is_drawn() { @drawn_since = time_stamp }
 }
@@ -47,8 +49,22 @@ pub fn Controls.leave_hill(edit self, world: World) {
 
 pub fn Controls.choose(edit self, tool: Tool, world: World) { @hand.choose(tool, world) }
 
-pub fn Controls.resize(edit self, width: F64, height: F64, world: World) {
+// A mouse keeps its place in a window that's resized, but the crosshair doesn't. If that's shown,
+// pass it as it is in the new window.
+pub fn Controls.resize(
+  edit self,
+  width: F64,
+  height: F64,
+  world: World,
+  crosshair: PointerEvent? = none,
+) {
   @camera.resize(width, height)
+  if crosshair is some(moved) {
+    // The motion is thrown away, so that it's no part of the next drag.
+    _ = @pointers.move(moved)
+    @spot = (moved.x, moved.y)
+  }
+
   @keep_hand_in_place(world)
 }
 
@@ -126,7 +142,7 @@ pub fn Controls.lift(edit self, event: PointerEvent, edit world: World) {
 }
 
 pub fn Controls.can_undo(self, world: World) -> Bool {
-  @is_drawn() and @pointers.count() == 0 and world.can_undo()
+  @is_drawn() and not @is_pressed() and world.can_undo()
 }
 
 pub fn Controls.undo(self, edit world: World) {

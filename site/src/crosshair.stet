@@ -1,4 +1,5 @@
 // A pointer for the keyboard. It sends the events that a mouse would, so the tools work the same.
+// While it's shown, the hand is under it, and follows no other pointer.
 import icons { Icon }
 import ./play
 
@@ -10,12 +11,17 @@ const pointer_id = -2
 
 // How far it is from the middle of the window.
 var offset = (0.0, 0.0)
-var is_shown = false
+pub var is_shown = false
 
-live pointer = PointerEvent {
-  id: pointer_id,
-  x: (play.camera.width / 2.0 + @offset.0).clamp(0.0, play.camera.width),
-  y: (play.camera.height / 2.0 + @offset.1).clamp(0.0, play.camera.height),
+live pointer = pointer_in(play.camera.width, play.camera.height)
+
+// Where it is in a window of this size.
+pub fn pointer_in(width: F64, height: F64) -> PointerEvent {
+  PointerEvent {
+    id: pointer_id,
+    x: (width / 2.0 + @offset.0).clamp(0.0, width),
+    y: (height / 2.0 + @offset.1).clamp(0.0, height),
+  }
 }
 
 // Shift and an arrow move it, and Space is its button. Returns false for any other key.
@@ -40,7 +46,8 @@ pub fn lift_key(event: KeyEvent) {
   if event.key == " " and @is_shown { play.lift(button(event)) }
 }
 
-// Call this when the hill loses the focus, since Space's release would then go unheard.
+// Call this when another pointer takes the hand. Call it too when the hill loses the focus, since
+// Space's release would then go unheard.
 pub fn put_away() {
   if @is_shown { play.cancel(@pointer) }
   @is_shown = false
@@ -51,6 +58,8 @@ fn button(space: KeyEvent) -> PointerEvent {
 }
 
 fn move_by(across: F64, down: F64) {
+  // It can't take the hand from a mouse or a finger that's down.
+  if play.is_pressed and not @is_shown { return }
   @offset =
     (@pointer.x + across - play.camera.width / 2.0, @pointer.y + down - play.camera.height / 2.0)
   @is_shown = true

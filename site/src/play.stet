@@ -23,6 +23,7 @@ pub var world = saves.load() else World(1)
 pub var shows_streams = false
 pub live camera = @controls.camera
 pub live hand = @controls.hand
+pub live is_pressed = @controls.is_pressed()
 pub live can_undo = @controls.can_undo(@world)
 pub live sounding = @hand.sound(@world)
 pub live outlook = Outlook(@world, @hand, @shows_streams, @can_press)
@@ -73,7 +74,6 @@ pub fn pass_time(seconds: F64) {
 
 pub fn draw(canvas: HTMLCanvasElement) {
   graphics.resize_to_display(canvas)
-  @controls.resize(F64(canvas.client_width), F64(canvas.client_height), @world)
   scene.draw(@world, @looks, canvas, @camera.in_view(), F32(@unspent))
   @controls.show_picture(window.performance.now())
 }
@@ -84,6 +84,10 @@ pub fn lose_picture() {
 }
 
 // ## The view and the pointer
+
+pub fn resize(width: F64, height: F64, crosshair: PointerEvent?) {
+  @controls.resize(width, height, @world, crosshair: crosshair)
+}
 
 pub fn move_view(motion: Motion) { @controls.move_view(motion, @world) }
 
