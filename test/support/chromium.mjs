@@ -15,8 +15,13 @@ const flags = [
   "--use-vulkan=swiftshader", "--use-angle=swiftshader",
 ];
 
-// The software GPU takes seconds over a frame, and these checks don't look at the picture.
-const skipDrawing = "GPURenderPassEncoder.prototype.draw = () => {}";
+// The software GPU takes seconds over a frame, and these checks don't look at the picture. Frames
+// can also be held back, so that a slow machine doesn't turn a quick press into a long one.
+const prelude = `
+  GPURenderPassEncoder.prototype.draw = () => {};
+  const askForFrame = requestAnimationFrame;
+  requestAnimationFrame = (run) => askForFrame((time) => window.holdsFrames ? requestAnimationFrame(run) : run(time));
+`;
 
 async function serve(request, response) {
   const path = request.url === "/" ? "/index.html" : request.url;
@@ -55,6 +60,12 @@ class Page {
 
   async frames(count) {
     for (let i = 0; i < count; i++) await this.read("new Promise(requestAnimationFrame)");
+  }
+
+  async betweenFrames(steps) {
+    await this.read("window.holdsFrames = true");
+    await steps();
+    await this.read("window.holdsFrames = false");
   }
 
   // Each event is [milliseconds from now, type, x, y, the button that changed, those that are down].
@@ -96,7 +107,7 @@ export async function onFirstHill(steps) {
     const { sessionId } = await send("Target.attachToTarget", { targetId, flatten: true });
     const page = new Page((method, params) => send(method, params, sessionId));
     await page.send("Page.enable");
-    await page.send("Page.addScriptToEvaluateOnNewDocument", { source: skipDrawing });
+    await page.send("Page.addScriptToEvaluateOnNewDocument", { source: prelude });
     await page.send("Emulation.setDeviceMetricsOverride", { width: 880, height: 520, deviceScaleFactor: 1, mobile: false });
     await page.send("Page.navigate", { url: `http://127.0.0.1:${server.address().port}/` });
     await page.until("document.querySelector('canvas')?.width === 880");
