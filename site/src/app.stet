@@ -7,7 +7,7 @@ import widgets/tooltips
 import ./autosave
 import ./camera
 import ./commands
-import ./controls { Controls }
+import ./controls { Buttons, Controls }
 import ./crosshair { Crosshair }
 import ./hand { Hand }
 import ./help { Help }
@@ -106,6 +106,12 @@ task go_dark {
   play.lose_picture()
 }
 
+fn buttons_of(event: PointerEvent) -> Buttons {
+  down =
+    browser.event_of(event.handle)?.as<MouseEvent>()?.buttons else panic("a move is a mouse event")
+  if event.touch or down % 2 == 1 { :main } else if down == 0 { :all_up } else { :others }
+}
+
 view Page() {
   live scale = play.camera.zoom.scale
 
@@ -127,7 +133,7 @@ view Page() {
       }
       on.pointermove={
         if not play.is_pressed { crosshair.put_away() }
-        play.move(event)
+        play.move(event, buttons_of(event))
       }
       on.pointerup={play.lift(event)}
       on.pointercancel={play.cancel(event)}

@@ -6,6 +6,10 @@ import ./world { World }
 
 const longest_tap_ms = 500.0
 
+// Which of a pointer's buttons are down. `main` may have others with it.
+pub type Buttons = all_up | main | others
+
+// `presser` is the pointer whose main button works the hand.
 // `spot` is where the hand is in the window. `pressed_at` is the time stamp of its latest press.
 // `drawn_since` is when the hill's picture appeared, on the same clock, or none while there isn't
 // one.
@@ -14,11 +18,13 @@ pub type Controls {
   pub readonly hand: Hand,
   pointers: gestures.Pointers,
   pub readonly spot: (F64, F64)? = none,
+  presser: Int? = none,
   pressed_at: F64 = 0.0,
   drawn_since: F64? = none,
 }
   // No tool has hold of a hill that isn't drawn.
   claim @drawn_since is not none or not @hand.is_at_work()
+  claim @presser is not none or not @hand.is_at_work()
   claim every pub method except [press] { identical(@pressed_at, old @pressed_at) }
 
 pub fn Controls.new() -> Controls {
@@ -98,7 +104,9 @@ pub fn Controls.press(
   // A press on a panel takes hold of no rim and no spring.
   claim if is_on_panel { not @hand.is_at_work() }
   claim identical(world.hill, old world.hill) and world.springs == old world.springs
-  claim if @hand.is_at_work() { identical(@pressed_at, event.time_stamp) }
+  claim if @hand.is_at_work() {
+    event.button == 0 and @presser == event.id and identical(@pressed_at, event.time_stamp)
+  }
 
   // Nor does one that began before the picture appeared, and has been waiting for the page.
   claim if @hand.is_at_work() { @drawn_since is some(since) and since <= event.time_stamp }
@@ -108,7 +116,8 @@ pub fn Controls.press(
 
   is_unseen = not (@drawn_since is some(since) and since <= event.time_stamp)
   @pointers.press(event)
-  if event.button != 0 or @pointers.count() != 1 {
+  @presser = if event.button == 0 and @pointers.count() == 1 { event.id } else { none }
+  if @presser is none {
     @hand.start_panning()
   } else if (is_on_panel or is_unseen) and @hand.tool != :look {
     @hand.let_go(world)
@@ -119,8 +128,14 @@ pub fn Controls.press(
   }
 }
 
-pub fn Controls.move(edit self, event: PointerEvent, edit world: World) {
+pub fn Controls.move(edit self, event: PointerEvent, buttons: Buttons, edit world: World) {
   claim old @hand.is_at_work() or identical(world, old world)
+
+  // Once its own button is up, a tool is let go, and isn't dragged any further.
+  claim if old @presser == event.id and buttons != :main { not @hand.is_at_work() }
+  claim before Hand.move(hand, _, _) {
+    buttons == :main or old @presser != event.id or not hand.is_at_work()
+  }
 
   if @pointers.count() > 0 {
     motion = @pointers.move(event) else return
@@ -133,6 +148,8 @@ pub fn Controls.move(edit self, event: PointerEvent, edit world: World) {
 
 pub fn Controls.lift(edit self, event: PointerEvent, edit world: World) {
   claim old @hand.is_at_work() or identical(world, old world)
+
+  claim if old @presser == event.id { not @hand.is_at_work() }
 
   // Letting go changes a spring only within half a second of pressing it.
   claim event.time_stamp - @pressed_at <= 500.0 or world.springs == old world.springs

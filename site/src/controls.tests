@@ -35,17 +35,17 @@ test "zooming out in the middle of a drag cuts no channel across the hill" {
   var scene = World(1), controls = in_a_window(scene)
   controls.move_view(Motion { x: 700.0, y: 310.0, scale: 8.0 }, scene)
   controls.press(mouse_at(300, 260), edit scene)
-  controls.move(mouse_at(300, 280), edit scene)
+  controls.move(mouse_at(300, 280), :main, edit scene)
   before = copy scene
   controls.move_view(Motion { x: 440.0, y: 260.0, scale: 0.0 }, scene)
-  controls.move(mouse_at(300, 281), edit scene)
+  controls.move(mouse_at(300, 281), :main, edit scene)
   expect carved_lips(before, scene).size <= 1
 }
 
 test "a tool that's dragged out to sea stops carving the last rim" {
   var scene = World(1), controls = in_a_window(scene)
   controls.press(mouse_at(700, 310), edit scene)
-  controls.move(mouse_at(700, 500), edit scene)
+  controls.move(mouse_at(700, 500), :main, edit scene)
   before = copy scene
   controls.pass_time(1.0, edit scene)
   expect carved_lips(before, scene).is_empty()
@@ -66,7 +66,7 @@ test "however the view moves, the hand stays under the pointer, and carves only 
   set_time_limit(4m)
   var scene = World(1), controls = in_a_window(scene), rng = random.new(seed)
   var mouse = mouse_at(440, 260), is_down = false
-  controls.move(mouse, edit scene)
+  controls.move(mouse, :all_up, edit scene)
   for _ in 0..100 {
     (before, last) = (copy scene, copy mouse)
     (x, y) = (rng.below(880), rng.below(520))
@@ -82,7 +82,7 @@ test "however the view moves, the hand stays under the pointer, and carves only 
       // A shorter move might be taken for part of a tap.
       else => if (F64(x) - mouse.x).abs() > 20.0 {
         mouse = mouse_at(x, y)
-        controls.move(mouse, edit scene)
+        controls.move(mouse, if is_down { :main } else { :all_up }, edit scene)
       }
     }
 
@@ -98,9 +98,39 @@ test "a held spring shows its route, and its events' times alone say whether tha
   var scene = World(1), controls = in_a_window(scene)
   controls.press(PointerEvent { ..mouse_at(434, 56), time_stamp: 9000.0 }, edit scene)
   controls.pass_time(frame_seconds, edit scene)
-  controls.move(mouse_at(435, 56), edit scene)
+  controls.move(mouse_at(435, 56), :main, edit scene)
   expect Outlook(scene, controls.hand, false, false).streams.size == 1
   controls.lift(PointerEvent { ..mouse_at(435, 56), time_stamp: 9000.0 + held_ms }, edit scene)
   expect scene.springs[0].dye == (if held_ms > 500.0 { :turquoise } else { :gold })
   expect scene.is_edited == (held_ms <= 500.0)
+}
+
+test "whichever buttons go down and up, the hill changes only under the main one" (seed: Int) {
+  set_time_limit(4m)
+  var scene = World(1), controls = in_a_window(scene), rng = random.new(seed)
+  var mouse = mouse_at(440, 260), left = false, right = false
+  controls.choose(:raise, scene)
+  for _ in 0..40 {
+    (heights, springs) = (copy scene.hill.stone.heights, copy scene.springs)
+    (had_left, had_right) = (left, right)
+    match rng.below(5) {
+      0 => left = not left
+      1 => right = not right
+      2 => mouse = mouse_at(434, 56)
+      else => mouse = mouse_at(300 + rng.below(300), 200 + rng.below(100))
+    }
+
+    // A browser reports only the first button down and the last one up, and the rest as moves.
+    buttons: Buttons = if left { :main } else if right { :others } else { :all_up }
+    match (had_left or had_right, left or right) {
+      (false, true) =>
+        controls.press(PointerEvent { ..mouse, button: if left { 0 } else { 2 } }, edit scene)
+      (true, false) => controls.lift(mouse, edit scene)
+      else => controls.move(mouse, buttons, edit scene)
+    }
+
+    controls.pass_time(0.25, edit scene)
+    expect left or not controls.hand.is_at_work()
+    expect left or had_left or (scene.hill.stone.heights == heights and scene.springs == springs)
+  }
 }

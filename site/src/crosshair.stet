@@ -63,7 +63,7 @@ fn move_by(across: F64, down: F64) {
   @offset =
     (@pointer.x + across - play.camera.width / 2.0, @pointer.y + down - play.camera.height / 2.0)
   @is_shown = true
-  play.move(@pointer)
+  play.move(@pointer, if play.is_pressed { :main } else { :all_up })
 }
 
 pub view Crosshair() {

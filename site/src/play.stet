@@ -2,7 +2,7 @@
 import browser
 import graphics
 import extra/gestures { Motion }
-import ./controls { Controls }
+import ./controls { Buttons, Controls }
 import ./hand { Tool }
 import ./outlook { Outlook }
 import ./panels
@@ -103,8 +103,8 @@ pub fn press(event: PointerEvent) {
   @controls.press(event, edit @world, is_on_panel: panels.cover(event.x, event.y, event.time_stamp))
 }
 
-pub fn move(event: PointerEvent) {
-  @controls.move(event, edit @world)
+pub fn move(event: PointerEvent, buttons: Buttons) {
+  @controls.move(event, buttons, edit @world)
   look_for_panel()
 }
 

@@ -74,7 +74,7 @@ test "a spring that's put back where it was found leaves the press before to be 
   notch(edit scene, lake_outlet)
   controls.press(over(home), edit scene)
   for basin in [500, first.springs[0].basin] {
-    controls.move(over(scene.terraces.bowls[basin].heart()), edit scene)
+    controls.move(over(scene.terraces.bowls[basin].heart()), :main, edit scene)
     expect scene.springs[0].basin == basin
   }
 
@@ -116,7 +116,7 @@ fn make_press(edit scene: World, edit controls: Controls, edit rng: Rng) -> Memo
       (_, 2..=4) => controls.pass_time(0.5, edit scene)
       else => {
         mouse = over(somewhere(scene, edit rng))
-        controls.move(mouse, edit scene)
+        controls.move(mouse, :main, edit scene)
       }
     }
 
