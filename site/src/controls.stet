@@ -137,6 +137,8 @@ pub fn Controls.move(edit self, event: PointerEvent, buttons: Buttons, edit worl
     buttons == :main or old @presser != event.id or not hand.is_at_work()
   }
 
+  // While another button is down, a browser reports the main one's release as a move.
+  if @presser == event.id and buttons != :main { @lift(event, edit world) }
   if @pointers.count() > 0 {
     motion = @pointers.move(event) else return
     if @hand.grip == :panning { @move_view(motion, world) }
@@ -155,7 +157,10 @@ pub fn Controls.lift(edit self, event: PointerEvent, edit world: World) {
   claim event.time_stamp - @pressed_at <= 500.0 or world.springs == old world.springs
 
   was_tap = @pointers.lift(event) and event.time_stamp - @pressed_at <= longest_tap_ms
-  if @pointers.count() == 0 { @hand.lift(was_tap, edit world) }
+  if @presser == event.id or @pointers.count() == 0 {
+    @hand.lift(was_tap, edit world)
+    @presser = none
+  }
 }
 
 pub fn Controls.can_undo(self, world: World) -> Bool {

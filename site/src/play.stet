@@ -35,6 +35,9 @@ var controls = Controls()
 // Whether a press would reach a rim. That takes a picture, and a pointer that's not on a panel.
 var can_press = false
 
+// The main button can't begin a press until the mouse's others are up.
+var holds_other_button = false
+
 // The part of a tick that has passed since the last whole one.
 var unspent = 0.0
 
@@ -68,7 +71,7 @@ pub fn pass_time(seconds: F64) {
   @looks.ringed = @sounding?.outlet
 
   // A panel can appear under a pointer that's still.
-  look_for_panel()
+  update_can_press()
   @looks.show_routes(@courses, @world.terraces)
 }
 
@@ -80,7 +83,7 @@ pub fn draw(canvas: HTMLCanvasElement) {
 
 pub fn lose_picture() {
   @controls.lose_picture(@world)
-  @can_press = false
+  update_can_press()
 }
 
 // ## The view and the pointer
@@ -105,15 +108,21 @@ pub fn press(event: PointerEvent) {
 
 pub fn move(event: PointerEvent, buttons: Buttons) {
   @controls.move(event, buttons, edit @world)
-  look_for_panel()
+  @holds_other_button = buttons == :others
+  update_can_press()
 }
 
-pub fn lift(event: PointerEvent) { @controls.lift(event, edit @world) }
+pub fn lift(event: PointerEvent) {
+  @controls.lift(event, edit @world)
+  @holds_other_button = false
+}
+
 pub fn cancel(event: PointerEvent) { @controls.cancel(event) }
 pub fn leave(event: PointerEvent) { @controls.leave(event) }
 
-fn look_for_panel() {
+fn update_can_press() {
   @can_press = @controls.is_drawn()
+    and not @holds_other_button
     and @hand.lip is not none
     and @controls.spot is some((x, y))
     and not panels.cover(x, y, window.performance.now())
