@@ -100,7 +100,7 @@ fn show_frame(canvas: HTMLCanvasElement, seconds: F64) {
   play.draw(canvas)
 }
 
-task go_dark {
+task notice_lost_picture {
   run while not @can_draw
 
   play.lose_picture()

@@ -9,10 +9,9 @@ const longest_tap_ms = 500.0
 // Which of a pointer's buttons are down. `main` may have others with it.
 pub type Buttons = all_up | main | others
 
-// `presser` is the pointer whose main button works the hand.
-// `spot` is where the hand is in the window. `pressed_at` is the time stamp of its latest press.
-// `drawn_since` is when the hill's picture appeared, on the same clock, or none while there isn't
-// one.
+// `spot` is where the hand is in the window. `presser` is the pointer whose main button works it,
+// and `pressed_at` is the time stamp of its latest press. `drawn_since` is when the hill's picture
+// appeared, on the same clock, and is none while there's no picture.
 pub type Controls {
   pub readonly camera: Camera,
   pub readonly hand: Hand,
@@ -22,9 +21,8 @@ pub type Controls {
   pressed_at: F64 = 0.0,
   drawn_since: F64? = none,
 }
-  // No tool has hold of a hill that isn't drawn.
-  claim @drawn_since is not none or not @hand.is_at_work()
-  claim @presser is not none or not @hand.is_at_work()
+  // No tool has hold of a hill that isn't drawn, or has hold without a pointer.
+  claim if @hand.is_at_work() { @drawn_since is not none and @presser is not none }
   claim every pub method except [press] { identical(@pressed_at, old @pressed_at) }
 
 pub fn Controls.new() -> Controls {
@@ -32,7 +30,6 @@ pub fn Controls.new() -> Controls {
 }
 
 pub fn Controls.is_drawn(self) -> Bool { @drawn_since is not none }
-
 pub fn Controls.is_pressed(self) -> Bool { @pointers.count() > 0 }
 
 pub fn Controls.show_picture(edit self, time_stamp: F64) {
@@ -104,12 +101,12 @@ pub fn Controls.press(
   // A press on a panel takes hold of no rim and no spring.
   claim if is_on_panel { not @hand.is_at_work() }
   claim identical(world.hill, old world.hill) and world.springs == old world.springs
-  claim if @hand.is_at_work() {
-    event.button == 0 and @presser == event.id and identical(@pressed_at, event.time_stamp)
-  }
 
   // Nor does one that began before the picture appeared, and has been waiting for the page.
   claim if @hand.is_at_work() { @drawn_since is some(since) and since <= event.time_stamp }
+  claim if @hand.is_at_work() {
+    event.button == 0 and @presser == event.id and identical(@pressed_at, event.time_stamp)
+  }
 
   // Whatever the hand goes on to change can be taken back.
   claim before Hand.press(_, _, _) { World.begin_press called }
@@ -150,7 +147,6 @@ pub fn Controls.move(edit self, event: PointerEvent, buttons: Buttons, edit worl
 
 pub fn Controls.lift(edit self, event: PointerEvent, edit world: World) {
   claim old @hand.is_at_work() or identical(world, old world)
-
   claim if old @presser == event.id { not @hand.is_at_work() }
 
   // Letting go changes a spring only within half a second of pressing it.
