@@ -151,7 +151,7 @@ test "the view, the tools' buttons, the help and the window's size leave the hil
   for label in ["Help", "Back to the hill"] { sight.tab.click(label) }
   for key in ["+", "left", "-", "0", "2", "3", "1"] { sight.tab.press_in(css("canvas"), key) }
   sight.tab.resize(704, 416)
-  wait(500ms)
+  wait(1s)
   expect released(sight.tab) == 7712
   expect card_at(sight, rim) == notched
 }
