@@ -1,11 +1,11 @@
 // These open the page, and compare what it shows with a world of their own.
 import shading { Vec2, vec2 }
 import test_tabs { css, open_tab, wait }
+import ./helpers/sights { open_close_to, open_paused, pure_dye }
 import ./picture/droplets { Droplet }
-import ./rules/drops { Dye }
-import ./sights { open_close_to, open_paused, pure_dye }
-import ./world { World }
 import ./rules/census
+import ./rules/drops { Dye }
+import ./world { World }
 
 with test_tabs
 

@@ -2,7 +2,8 @@
 import json
 import shading { Vec2, vec2 }
 import test_tabs { BrowserTab, css, open_blank_tab, open_tab, wait }
-import ./sights { Sight, card_at, figures, open_paused, released, saved_text, saved_world }
+import ./helpers/sights { Sight, card_at, open_paused }
+import ./helpers/tabs { figures, released, saved_text, saved_world }
 import ./turns { Turn }
 import ./world { World }
 

@@ -1,10 +1,11 @@
 // These read a route, a rim and a preview from the card.
 import shading { Vec2, vec2 }
 import test_tabs { BrowserTab, css, wait }
+import ./helpers/sights { open_paused }
+import ./helpers/tabs { figures }
 import ./rules/census { Sounding }
 import ./rules/drops { Dye }
 import ./rules/routes { route_on }
-import ./sights { figures, open_paused }
 import ./world { World }
 
 with test_tabs

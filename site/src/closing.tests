@@ -1,8 +1,8 @@
 // These press the hill just after a dialog or a notice has closed, in a window of 880 by 520.
 import json
 import test_tabs { BrowserTab, css, wait }
-import ./devices { Device, Pointer }
-import ./sights { click_at, moved_rims, open_paused_at, saved_text, saved_world }
+import ./helpers/devices { Device, Pointer }
+import ./helpers/tabs { click_at, moved_rims, open_paused_at, saved_text, saved_world }
 import ./world { World }
 
 with test_tabs

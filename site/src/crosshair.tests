@@ -1,7 +1,8 @@
 // These play with the keys alone. In a Sight's window, each step of the crosshair is one unit.
 import shading { Vec2, vec2 }
 import test_tabs { BrowserTab, css, wait }
-import ./sights { Sight, moved_rims, open_paused, open_paused_at, saved_world }
+import ./helpers/sights { Sight, open_paused }
+import ./helpers/tabs { moved_rims, open_paused_at, saved_world }
 
 with test_tabs
 

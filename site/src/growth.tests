@@ -1,7 +1,5 @@
+import ./helpers/hills { Seed }
 import ./land { extent }
-
-// The page picks a new hill's seed from these.
-type Seed = Int where 0 <= it < 1_000_000
 
 test "the first hills are well laid out" { expect_good_layout(each(1, 2, 3)) }
 

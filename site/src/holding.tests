@@ -1,8 +1,8 @@
 // These hold and tap the highest spring, in a window of 880 by 520.
 import test_tabs { BrowserTab, wait }
-import ./devices { Device, Pointer }
+import ./helpers/devices { Device, Pointer }
+import ./helpers/tabs { click_at, moved_rims, open_paused_at, saved_world }
 import ./rules/drops { Dye }
-import ./sights { click_at, moved_rims, open_paused_at, saved_world }
 
 with test_tabs
 

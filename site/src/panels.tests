@@ -1,7 +1,8 @@
 // These press on what lies over the hill, and then read the hill from its save.
 import test_tabs { BrowserTab, css, wait }
-import ./devices { Device, Pointer }
-import ./sights { click_at, open_paused, saved_world }
+import ./helpers/devices { Device, Pointer }
+import ./helpers/sights { open_paused }
+import ./helpers/tabs { click_at, saved_world }
 import ./world { World }
 
 with test_tabs

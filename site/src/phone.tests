@@ -1,8 +1,9 @@
 // These open the page on the smallest phone, which is 320 by 568.
 import json
 import shading { Vec2, vec2 }
-import test_tabs { BrowserTab, css, open_blank_tab, wait }
+import test_tabs { BrowserTab, css, wait }
 import ./camera { Camera }
+import ./helpers/tabs { open_paused_at }
 import ./rules/drops { Drops, Dye }
 import ./rules/routes { route_on }
 import ./world { SavedWorld, World }
@@ -10,17 +11,7 @@ import ./world { SavedWorld, World }
 with test_tabs
 
 fn open_phone(saved: SavedWorld) -> BrowserTab {
-  tab = open_blank_tab()
-  tab.add_gpu()
-  tab.add_touch_screen()
-  tab.resize(320, 568)
-  tab.set_frame_rate(4)
-  tab.set_gpu_drawing(false)
-  tab.store(:local, "hill", json.encode(saved))
-  tab.visit("/")
-  tab.click("Pause")
-  wait(500ms)
-  tab
+  open_paused_at(320, 568, save: json.encode(saved), has_touch_screen: true)
 }
 
 fn position_of(point: Vec2) -> (F64, F64) {

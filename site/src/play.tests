@@ -1,9 +1,10 @@
 // These work the page's controls, and read back its figures.
 import shading { vec2 }
 import test_tabs { css, wait }
+import ./helpers/sights { card_at, open_paused }
+import ./helpers/tabs { figures, released }
 import ./rules/census { Ledger, Sounding, Survey }
 import ./rules/drops { Dye }
-import ./sights { card_at, figures, open_paused, released }
 
 with test_tabs
 

@@ -1,12 +1,13 @@
 // These take presses back while the water runs, in a window that shows ten pixels to a unit.
 import json
 import random { Rng }
-import shading { Vec2, vec2 }
+import shading { Vec2 }
 import ./controls { Controls, in_a_window }
 import ./hand { Tool }
+import ./helpers/hills { Place, somewhere }
 import ./rules/census { Sounding }
 import ./rules/drops { Dye }
-import ./whole_hill { pool_names }
+import ./rules/model { pool_names }
 import ./world { World, ticks_per_second }
 
 // The outlet of a lake of 378 drops on the first hill.
@@ -86,20 +87,12 @@ test "a spring that's put back where it was found leaves the press before to be 
 // A slow model of Undo has the whole world from before a press, and each lip that a stroke moved.
 data Memory { before: World, moved: Set<Int> = Set() }
 
-// A point on a spring, on a running spillway, or anywhere in the window.
-fn somewhere(scene: World, edit rng: Rng) -> Vec2 {
-  running = scene.hill.just_crossed()
-  match rng.below(4) {
-    0 => scene.mouth(Size(rng.below(8)))
-    1 => vec2(F32(rng.below(88)), F32(rng.below(52)))
-    else => scene.terraces.spout(running[rng.below(running.size)])
-  }
-}
+const places: List<Place> = [:spring, :in_picture, :running_spillway, :running_spillway]
 
 // A tap, a hold or a drag, which a key, a second finger or the browser may cut short.
 fn make_press(edit scene: World, edit controls: Controls, edit rng: Rng) -> Memory {
   controls.choose(Tool.all[rng.below(3)], scene)
-  var memory = Memory { before: scene }, mouse = over(somewhere(scene, edit rng))
+  var memory = Memory { before: scene }, mouse = over(somewhere(scene, places, edit rng))
   controls.press(mouse, edit scene)
   for left in reverse 0..=rng.below(4) {
     expect_no_undo(controls, scene)
@@ -115,7 +108,7 @@ fn make_press(edit scene: World, edit controls: Controls, edit rng: Rng) -> Memo
       }
       (_, 2..=4) => controls.pass_time(0.5, edit scene)
       else => {
-        mouse = over(somewhere(scene, edit rng))
+        mouse = over(somewhere(scene, places, edit rng))
         controls.move(mouse, :main, edit scene)
       }
     }

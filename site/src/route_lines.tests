@@ -2,10 +2,11 @@
 import json
 import shading { Vec2, vec2 }
 import test_tabs { css, wait }
+import ./helpers/sights { Shade, Sight, open_close_to, open_paused }
+import ./helpers/tabs { released, saved_text }
 import ./picture/courses { gate }
 import ./rules/drops { Dye }
 import ./rules/routes { Route, route_on }
-import ./sights { Shade, Sight, open_close_to, open_paused, released, saved_text }
 import ./world { World }
 
 with test_tabs

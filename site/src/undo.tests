@@ -1,11 +1,12 @@
 // These work Undo on the page. The route is the highest spring's.
 import json
-import shading { Vec2, vec2 }
+import shading { vec2 }
 import test_tabs { css, wait }
-import ./hand { Hand }
+import ./helpers/hills { spot_on }
+import ./helpers/sights { Sight, open_paused }
+import ./helpers/tabs { figures, released, saved_text, saved_world }
 import ./rules/drops { Dye }
 import ./rules/routes { route_on }
-import ./sights { Sight, figures, open_paused, released, saved_text, saved_world }
 import ./world { World }
 
 with test_tabs
@@ -13,20 +14,6 @@ with test_tabs
 fn spillway(place: Int) -> Size {
   first = World(1)
   route_on(first.hill, first.springs[0].basin).spillways()[place - 1]
-}
-
-// A point from which a tool takes this lip, and not a spring.
-pub fn spot_on(scene: World, lip: Size) -> Vec2 {
-  (span, bowl) = (scene.terraces.spans[lip], scene.terraces.bowls[scene.terraces.lips[lip].upper])
-  for share in [F32(0.5), 0.25, 0.75, 0.1, 0.9] {
-    x = span.left + (span.right - span.left) * share
-    var hand = Hand()
-    point = vec2(x, (bowl.front(x) + bowl.foot(x)) / 2)
-    hand.place(point, scene)
-    if hand.lip == lip { return point }
-  }
-
-  panic("a spring covers that lip")
 }
 
 // The height that the card gives for a lip, without its preview.

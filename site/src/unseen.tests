@@ -1,6 +1,6 @@
 // These press the hill while it isn't drawn, in a window of 880 by 520.
 import test_tabs { BrowserTab, becomes_true, css, open_blank_tab, wait }
-import ./sights { click_at, moved_rims, open_paused_at, saved_world }
+import ./helpers/tabs { click_at, moved_rims, open_paused_at, saved_world }
 import ./world { World }
 
 with test_tabs

@@ -1,8 +1,8 @@
 // Plays on a hill of full size, with tools, springs and growing spillways all at work together.
 import json
 import random { Rng }
-import shading { Vec2, vec2 }
 import ./hand { Hand, Tool }
+import ./helpers/hills { Place, Seed, somewhere }
 import ./picture/droplets { Droplet }
 import ./picture/looks { Looks }
 import ./rules/census { Ledger, Sounding, Survey }
@@ -11,8 +11,7 @@ import ./rules/model
 import ./rules/routes { follow_a_drop, route_on }
 import ./world { SavedWorld, World }
 
-// The page picks a new hill's seed from these.
-type Seed = Int where 0 <= it < 1_000_000
+const places: List<Place> = [:spring, :running_spillway, :any_rim, :in_or_around_picture]
 
 type Session { world: World, hand: Hand, looks: Looks, rng: Rng }
 
@@ -21,25 +20,14 @@ fn Session.new(seed: Seed) -> Session {
   Session { looks: Looks(scene), world: scene, hand: Hand(), rng: random.new(seed) }
 }
 
-// A point on a spring, on a running spillway, on any rim, or anywhere in or around the picture.
-fn Session.somewhere(edit self) -> Vec2 {
-  running = @world.hill.just_crossed()
-  match @rng.below(4) {
-    0 => @world.mouth(Size(@rng.below(8)))
-    1 if not running.is_empty() => @world.terraces.spout(running[@rng.below(running.size)])
-    2 => @world.terraces.spout(Size(@rng.below(@world.terraces.lips.size)))
-    else => vec2(F32(@rng.between(-20, 110)), F32(@rng.between(-20, 70)))
-  }
-}
-
 // A tap, a hold or a drag, which a key, a second finger or the window's edge may cut short.
 fn Session.make_gesture(edit self) {
   @hand.choose(Tool.all[@rng.below(3)], @world)
-  start = @somewhere()
+  start = somewhere(@world, places, edit @rng)
   @hand.press(start, @world)
   steps = @rng.below(4)
   for _ in 0..steps {
-    point = @somewhere()
+    point = somewhere(@world, places, edit @rng)
     match @rng.below(12) {
       0 => @hand.choose(Tool.all[@rng.below(3)], @world)
       1 => @hand.start_panning()
@@ -73,27 +61,9 @@ fn Session.pass_a_quarter_second(edit self) {
   }
 }
 
-// Names each basin's pool by its first basin, going by nothing but levels and heights.
-pub fn pool_names(hill: Hill) -> List<Int> {
-  levels = model.levels(hill)
-  var names = List.filled_by(levels.size, basin => Int(basin)), before = List<Int>()
-  while names != before {
-    before = names
-    for id, lip in hill.stone.lips {
-      lower = lip.lower else continue
-      if min(levels[lip.upper], levels[lower]) < hill.stone.heights[id] { continue }
-      name = min(names[lip.upper], names[lower])
-      names[lip.upper] = name
-      names[lower] = name
-    }
-  }
-
-  names
-}
-
 fn expect_true_figures(hill: Hill) {
   var members = Map<Int, List<Size>>()
-  for basin, name in pool_names(hill) {
+  for basin, name in model.pool_names(hill) {
     if hill.water[basin].total() > 0 { members.get_or_insert(name, []).push(basin) }
   }
 

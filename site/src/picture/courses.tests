@@ -1,6 +1,6 @@
 import shading { Rgb, white }
 import ../hand { Hand }
-import ../undo { spot_on }
+import ../helpers/hills { spot_on }
 import ../world { World }
 import ./looks { Looks }
 import ./tints

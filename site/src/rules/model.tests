@@ -67,6 +67,24 @@ pub fn full_levels(stone: Stone) -> List<Int> {
   full
 }
 
+// Names each basin's pool by its first basin, going by nothing but levels and heights.
+pub fn pool_names(hill: Hill) -> List<Int> {
+  surfaces = levels(hill)
+  var names = List.filled_by(surfaces.size, basin => Int(basin)), before = List<Int>()
+  while names != before {
+    before = names
+    for id, lip in hill.stone.lips {
+      lower = lip.lower else continue
+      if min(surfaces[lip.upper], surfaces[lower]) < hill.stone.heights[id] { continue }
+      name = min(names[lip.upper], names[lower])
+      names[lip.upper] = name
+      names[lower] = name
+    }
+  }
+
+  names
+}
+
 test "water comes to rest, and then is flat wherever it stands above a lip" (
   floors: List<Height>,
   gaps: List<Gap>,

@@ -1,9 +1,8 @@
-// Helpers for tests that look at the page's picture, its figures and its save.
-import json
+// Points at the page's picture and looks at it, in the picture's own units.
 import shading { Vec2, vec2 }
-import test_tabs { BrowserTab, css, open_blank_tab, wait }
-import ./rules/drops { Drops, Dye }
-import ./world { SavedWorld, World }
+import test_tabs { BrowserTab, css, wait }
+import ../rules/drops { Drops, Dye }
+import ./tabs { open_paused_at }
 
 const width = 704
 const height = 416
@@ -12,27 +11,8 @@ const height = 416
 // These are worked out here, so that a slip in the page's camera shows.
 pub data Sight { tab: BrowserTab, middle: Vec2 = vec2(44, 26), scale: F32 = 8 }
 
-// The page is paused before its first tick, so it shows just what `World(1)` or its save holds.
 pub fn open_paused(browser: Str = "tab") -> Sight {
   Sight { tab: open_paused_at(width, height, browser: browser) }
-}
-
-pub fn open_paused_at(
-  across: Int,
-  down: Int,
-  browser: Str = "tab",
-  save: Str? = none,
-) -> BrowserTab {
-  tab = open_blank_tab(browser: browser)
-  tab.add_gpu()
-  tab.resize(across, down)
-  if save is not none { tab.store(:local, "hill", save) }
-  tab.set_frame_rate(4)
-  tab.set_gpu_drawing(false)
-  tab.visit("/")
-  tab.click("Pause")
-  wait(500ms)
-  tab
 }
 
 pub fn Sight.reload_paused(self) {
@@ -97,42 +77,9 @@ pub fn Sight.run_for(self, time: Duration) {
   @tab.press("p")
 }
 
-pub fn figures(tab: BrowserTab, panel: Str) -> List<Int> {
-  tab.texts(css("{panel} dd"))
-    .map(text => text.replace(",", "").to_int() else panic("not a number"))
-}
-
-pub fn released(tab: BrowserTab) -> Int { figures(tab, ".totals")[3] }
-
 pub fn card_at(sight: Sight, point: Vec2) -> List<Text> {
   sight.point_at(point)
   sight.tab.texts(css(".pool"))
-}
-
-pub fn saved_text(tab: BrowserTab) -> Text {
-  tab.stored(:local, "hill") else panic("nothing is saved")
-}
-
-pub fn saved_world(tab: BrowserTab) -> World {
-  World.restore(json.decode_saved<SavedWorld>(saved_text(tab))) else panic("the save is unsound")
-}
-
-pub fn click_at(tab: BrowserTab, x: F64, y: F64) {
-  tab.point_at(css("canvas"), x, y)
-  tab.pointer_down()
-  tab.pointer_up()
-}
-
-// Each lip that isn't as its hill grew, with its rise then and now, as saved two seconds from now.
-pub fn moved_rims(tab: BrowserTab) -> List<(Int, Int, Int)> {
-  wait(2s)
-  kept = saved_world(tab)
-  List
-    .filled_by(
-      kept.first_rises.size,
-      lip => (Int(lip), kept.first_rises[lip], kept.hill.stone.rise(lip)),
-    )
-    .filter(((_, first, now)) => now != first)
 }
 
 // Each channel goes from 0 to 255.

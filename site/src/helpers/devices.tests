@@ -1,4 +1,4 @@
-// Helpers for tests that make the same presses by the mouse, a finger and the crosshair.
+// Makes the same presses by the mouse, a finger and the crosshair.
 import test_tabs { BrowserTab, css }
 
 pub type Device = mouse | finger | keys

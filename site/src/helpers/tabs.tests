@@ -1,0 +1,58 @@
+// Opens the page, and reads its figures and its save.
+import json
+import test_tabs { BrowserTab, css, open_blank_tab, wait }
+import ../world { SavedWorld, World }
+
+// The page is paused before its first tick, so it shows just what `World(1)` or its save holds.
+pub fn open_paused_at(
+  across: Int,
+  down: Int,
+  browser: Str = "tab",
+  save: Str? = none,
+  has_touch_screen: Bool = false,
+) -> BrowserTab {
+  tab = open_blank_tab(browser: browser)
+  tab.add_gpu()
+  if has_touch_screen { tab.add_touch_screen() }
+  tab.resize(across, down)
+  if save is not none { tab.store(:local, "hill", save) }
+  tab.set_frame_rate(4)
+  tab.set_gpu_drawing(false)
+  tab.visit("/")
+  tab.click("Pause")
+  wait(500ms)
+  tab
+}
+
+pub fn figures(tab: BrowserTab, panel: Str) -> List<Int> {
+  tab.texts(css("{panel} dd"))
+    .map(text => text.replace(",", "").to_int() else panic("not a number"))
+}
+
+pub fn released(tab: BrowserTab) -> Int { figures(tab, ".totals")[3] }
+
+pub fn saved_text(tab: BrowserTab) -> Text {
+  tab.stored(:local, "hill") else panic("nothing is saved")
+}
+
+pub fn saved_world(tab: BrowserTab) -> World {
+  World.restore(json.decode_saved<SavedWorld>(saved_text(tab))) else panic("the save is unsound")
+}
+
+pub fn click_at(tab: BrowserTab, x: F64, y: F64) {
+  tab.point_at(css("canvas"), x, y)
+  tab.pointer_down()
+  tab.pointer_up()
+}
+
+// Each lip that isn't as its hill grew, with its rise then and now, as saved two seconds from now.
+pub fn moved_rims(tab: BrowserTab) -> List<(Int, Int, Int)> {
+  wait(2s)
+  kept = saved_world(tab)
+  List
+    .filled_by(
+      kept.first_rises.size,
+      lip => (Int(lip), kept.first_rises[lip], kept.hill.stone.rise(lip)),
+    )
+    .filter(((_, first, now)) => now != first)
+}
