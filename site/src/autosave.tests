@@ -1,9 +1,9 @@
 // These leave the page and come back, and look at what the browser has kept in between.
 import json
-import shading { Vec2, vec2 }
+import shading { vec2 }
 import test_tabs { BrowserTab, css, open_blank_tab, open_tab, wait }
 import ./helpers/sights { Sight, card_at, open_paused }
-import ./helpers/tabs { figures, released, saved_text, saved_world }
+import ./helpers/tabs { figures, released, saved_moves, saved_text, saved_world }
 import ./turns { Turn }
 import ./world { World }
 
@@ -19,20 +19,14 @@ const failure_notice =
 const older_notice =
   "This hill is no longer saved, because the page has been opened in another tab."
 
+// Two rims of the first hill, and what one stroke does to each: its lip, and its rise before and
+// after.
 const rim = vec2(70, 31)
 const other_rim = vec2(30, 30)
+const rim_notched: (Size, Int, Int) = (1354, 24, 12)
+const other_rim_raised: (Size, Int, Int) = (1075, 21, 33)
 
 fn totals(tab: BrowserTab) -> List<Int> { figures(tab, ".totals") }
-
-fn lip_at(point: Vec2) -> Size {
-  World(1).terraces.lip_near(point, 0.9) else panic("there's a rim here")
-}
-
-// How far the saved hill's lip is from where it began.
-fn saved_change(tab: BrowserTab, point: Vec2) -> Int {
-  (kept, lip) = (saved_world(tab), lip_at(point))
-  kept.hill.stone.rise(lip) - kept.first_rises[lip]
-}
 
 test "a hill that was only watched comes back, and goes on from there" {
   set_time_limit(12m)
@@ -59,11 +53,11 @@ test "each change by a tool or the switch is saved within two seconds, and comes
   (first, sight) = (World(1), open_paused())
   sight.tap(rim)
   wait(2s)
-  expect saved_change(sight.tab, rim) == -12
+  expect saved_moves(sight.tab).has(rim_notched)
   sight.tab.click("Raise")
   sight.tap(other_rim)
   wait(2s)
-  expect saved_change(sight.tab, other_rim) == 12
+  expect saved_moves(sight.tab).has(other_rim_raised)
   sight.drag(first.mouth(5), first.terraces.bowls[500].heart())
   wait(2s)
   expect saved_world(sight.tab).springs[5].basin == 500
@@ -99,7 +93,7 @@ test "a tool that's held down is saved as it goes" {
   sight.point_at(rim)
   sight.tab.pointer_down()
   wait(2s)
-  expect saved_change(sight.tab, rim) >= 12
+  expect saved_moves(sight.tab).any(((lip, was, now)) => lip == rim_notched.0 and now >= was + 12)
 }
 
 test "a running hill is saved every ten seconds, and as its tab is hidden or reloaded" {
@@ -213,14 +207,14 @@ test "a notch that couldn't be saved is saved once there's room" {
   expect not sight.tab.is_visible(failure_notice)
   sight.tap(rim)
   wait(2s)
-  expect sight.tab.is_visible(failure_notice) and saved_change(sight.tab, rim) == 0
+  expect sight.tab.is_visible(failure_notice) and saved_moves(sight.tab) == []
 
   sight.tab.set_storage_full(false)
   sight.tab.press("p")
   wait(10s)
   expect not sight.tab.is_visible(failure_notice)
   sight.reload_paused()
-  expect sight.tab.browser_messages().is_empty() and saved_change(sight.tab, rim) == -12
+  expect sight.tab.browser_messages().is_empty() and saved_moves(sight.tab).has(rim_notched)
 }
 
 test "the page keeps trying to save while it's paused or hidden" {
@@ -262,7 +256,7 @@ test "of two tabs, the newer does the saving, and the older plays on and says so
 
   tab = open_paused().tab
   expect totals(tab) == shown
-  expect saved_change(tab, rim) == -12 and saved_change(tab, other_rim) == 12
+  expect saved_moves(tab).has(rim_notched) and saved_moves(tab).has(other_rim_raised)
 }
 
 // Gives a tab a hill of its own, and returns that hill's totals.

@@ -2,7 +2,7 @@
 import json
 import test_tabs { BrowserTab, css, wait }
 import ./helpers/devices { Device, Pointer }
-import ./helpers/tabs { click_at, moved_rims, open_paused_at, saved_text, saved_world }
+import ./helpers/tabs { click_at, open_paused_at, saved_text, saved_world, settled_moves }
 import ./world { World }
 
 with test_tabs
@@ -14,11 +14,11 @@ test "a double click on Cancel carves nothing, and leaves the notch before it to
   tab.click("New hill")
   wait(1s)
   tab.double_click("Cancel")
-  expect moved_rims(tab) == [(1624, 24, 12)]
+  expect settled_moves(tab) == [(1624, 24, 12)]
   tab.press("z")
-  expect moved_rims(tab) == []
+  expect settled_moves(tab) == []
   click_at(tab, 440.0, 360.0)
-  expect moved_rims(tab) == [(1624, 24, 12)]
+  expect settled_moves(tab) == [(1624, 24, 12)]
 }
 
 test "a double click on Start anew leaves the new hill as it grew" {
@@ -27,7 +27,7 @@ test "a double click on Start anew leaves the new hill as it grew" {
   tab.click("New hill")
   wait(1s)
   tab.double_click("Start anew")
-  expect moved_rims(tab) == [] and tab.is_disabled("Undo")
+  expect settled_moves(tab) == [] and tab.is_disabled("Undo")
   seed = saved_world(tab).seed
   expect seed != 1 and saved_text(tab) == json.encode(World(seed).to_saved())
 }
@@ -36,7 +36,7 @@ test "a double click on a notice's Dismiss carves nothing" {
   set_time_limit(12m)
   tab = open_paused_at(880, 520, save: "unreadable")
   tab.double_click("Dismiss")
-  expect moved_rims(tab) == [] and not tab.is_visible("Dismiss")
+  expect settled_moves(tab) == [] and not tab.is_visible("Dismiss")
 }
 
 // Each way that a click or a tap takes something off the hill, and the key that puts it there.
@@ -84,12 +84,12 @@ test "whatever a click has closed, a press is on a panel for half a second, and 
     expect tab.is_disabled("Undo")
   }
 
-  expect moved_rims(tab) == []
+  expect settled_moves(tab) == []
   close(tab, :cancel, by_finger: device == :finger)
   wait(510ms)
   pointer.press_at(440.0, 260.0)
   pointer.lift()
-  expect moved_rims(tab).size == 1
+  expect settled_moves(tab).size == 1
 }
 
 test "a dialog that a key has closed holds up no press" {
@@ -100,5 +100,5 @@ test "a dialog that a key has closed holds up no press" {
   tab.press("n")
   tab.press_in("Cancel", "enter")
   click_at(tab, 440.0, 360.0)
-  expect moved_rims(tab) == [(1624, 24, 12)]
+  expect settled_moves(tab) == [(1624, 24, 12)]
 }

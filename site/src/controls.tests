@@ -2,6 +2,7 @@
 import random
 import shading { Vec2, vec2 }
 import ./hand { Tool }
+import ./helpers/hills { moved_lips }
 import ./outlook { Outlook }
 
 type Across = Int where 0 <= it < 880
@@ -25,12 +26,6 @@ test "the wheel zooms on the pointer, wherever that is" (x: Across, y: Down) {
   expect (controls.camera.point_under(F64(x), F64(y)) - before).length() < 0.001
 }
 
-fn carved_lips(before: World, after: World) -> List<Size> {
-  List
-    .filled_by(before.terraces.lips.size, lip => Size(lip))
-    .filter(lip => after.hill.stone.heights[lip] != before.hill.stone.heights[lip])
-}
-
 test "zooming out in the middle of a drag cuts no channel across the hill" {
   var scene = World(1), controls = in_a_window(scene)
   controls.move_view(Motion { x: 700.0, y: 310.0, scale: 8.0 }, scene)
@@ -39,7 +34,7 @@ test "zooming out in the middle of a drag cuts no channel across the hill" {
   before = copy scene
   controls.move_view(Motion { x: 440.0, y: 260.0, scale: 0.0 }, scene)
   controls.move(mouse_at(300, 281), :main, edit scene)
-  expect carved_lips(before, scene).size <= 1
+  expect moved_lips(before, scene).size <= 1
 }
 
 test "a tool that's dragged out to sea stops carving the last rim" {
@@ -48,7 +43,7 @@ test "a tool that's dragged out to sea stops carving the last rim" {
   controls.move(mouse_at(700, 500), :main, edit scene)
   before = copy scene
   controls.pass_time(1.0, edit scene)
-  expect carved_lips(before, scene).is_empty()
+  expect moved_lips(before, scene).is_empty()
 }
 
 // Whether a path comes within a unit of the box around a lip and its wall.
@@ -88,7 +83,7 @@ test "however the view moves, the hand stays under the pointer, and carves only 
 
     from = controls.camera.point_under(last.x, last.y)
     to = controls.camera.point_under(mouse.x, mouse.y)
-    expect carved_lips(before, scene).all(lip => passes_by(scene, lip, from, to))
+    expect moved_lips(before, scene).all(((lip, _, _)) => passes_by(scene, lip, from, to))
     expect controls.hand.position == to
   }
 }

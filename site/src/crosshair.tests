@@ -2,7 +2,7 @@
 import shading { Vec2, vec2 }
 import test_tabs { BrowserTab, css, wait }
 import ./helpers/sights { Sight, open_paused }
-import ./helpers/tabs { moved_rims, open_paused_at, saved_world }
+import ./helpers/tabs { open_paused_at, saved_world, settled_moves }
 
 with test_tabs
 
@@ -119,7 +119,7 @@ test "after a resize, the card is still the crosshair's, and Space carves the ri
   expect center_of_crosshair(tab) == (500.0, 300.0)
   expect previewed(tab) == ["17 → 16", "80 → 34", "27 → 15"]
   tab.press("space")
-  expect moved_rims(tab) == [(991, 27, 15)]
+  expect settled_moves(tab) == [(991, 27, 15)]
   expect previewed(tab).map(figure => Text(figure.cut(' ').0)) == ["16", "34", "15"]
 }
 
@@ -167,6 +167,6 @@ test "a resize with Space held is no drag, and the tool keeps a rim that stays u
   sight.tab.resize(704, 416)
   wait(500ms)
   sight.tab.key_up("space")
-  expect moved_rims(sight.tab).map(((_, first, now)) => now - first)
+  expect settled_moves(sight.tab).map(((_, first, now)) => now - first)
     == [if steps == 0 { 24 } else { 12 }]
 }

@@ -1,7 +1,10 @@
 import random
 import shading { vec2 }
+import ./helpers/hills { moved_lips }
 
+// A lip of the first hill, and its rise there.
 const lip = 900
+const rise = 23
 
 fn holding(tool: Tool) -> (Hand, World) {
   var fresh = Hand()
@@ -10,22 +13,12 @@ fn holding(tool: Tool) -> (Hand, World) {
   (fresh, scene)
 }
 
-// How far each lip has moved, for those that have.
-fn changes(before: World, after: World) -> List<(Int, Int)> {
-  List
-    .filled_by(
-      before.terraces.lips.size,
-      id => (Int(id), after.hill.stone.rise(id) - before.hill.stone.rise(id)),
-    )
-    .filter(((_, change)) => change != 0)
-}
-
 test "a tap makes one stroke on the lip under it" {
   (tool, change) = each((Tool.notch, -12), (Tool.raise, 12))
   var (held, scene) = holding(tool)
   held.press(scene.terraces.spout(lip), scene)
   held.lift(true, edit scene)
-  expect changes(World(1), scene) == [(lip, change)]
+  expect moved_lips(World(1), scene) == [(lip, rise, rise + change)]
 }
 
 test "a tool that's held down strikes twice a second, until it's lifted" {
@@ -34,18 +27,18 @@ test "a tool that's held down strikes twice a second, until it's lifted" {
   for _ in 0..10 { held.pass_time(0.125, edit scene) }
   held.lift(true, edit scene)
   held.pass_time(5.0, edit scene)
-  expect changes(World(1), scene) == [(lip, 36)]
+  expect moved_lips(World(1), scene) == [(lip, rise, rise + 36)]
 }
 
 test "a quick drag cuts each rim that it crosses once" {
   var (held, scene) = holding(:notch)
   held.press(vec2(45, 12), scene)
   held.move(vec2(45, 32), edit scene)
-  cuts = changes(World(1), scene)
-  expect cuts.size > 15 and cuts.all(((_, change)) => change == -12)
+  cuts = moved_lips(World(1), scene)
+  expect cuts.size > 15 and cuts.all(((_, was, now)) => now - was == -12)
   for id, span in scene.terraces.spans {
     if span.left < 45 < span.right and 13 < scene.terraces.spout(id).y < 31 {
-      expect cuts.has((id, -12))
+      expect cuts.any(((cut, _, _)) => cut == id)
     }
   }
 }
@@ -63,7 +56,7 @@ test "hovering, looking, pinching and pressing on the sky carve nothing" {
   held.choose(:look, scene)
   held.press(rim, scene)
   held.lift(true, edit scene)
-  expect changes(World(1), scene).is_empty()
+  expect moved_lips(World(1), scene).is_empty()
 }
 
 test "a spring is carried to another basin, but not to one that has a spring" {
@@ -73,7 +66,7 @@ test "a spring is carried to another basin, but not to one that has a spring" {
   held.move(scene.terraces.bowls[scene.springs[1].basin].heart(), edit scene)
   held.lift(false, edit scene)
   expect scene.springs[0].basin == 700 and scene.springs[0].dye == :turquoise
-  expect changes(World(1), scene).is_empty()
+  expect moved_lips(World(1), scene).is_empty()
 }
 
 test "looking around doesn't pick up a spring" {
@@ -96,14 +89,14 @@ test "a tap a little behind a rim still reaches it" {
   var (held, scene) = holding(:notch)
   held.press(scene.terraces.spout(lip) - vec2(0, 0.2), scene)
   held.lift(true, edit scene)
-  expect changes(World(1), scene) == [(lip, -12)]
+  expect moved_lips(World(1), scene) == [(lip, rise, rise - 12)]
 }
 
 test "the first stroke waits a tenth of a second for a second finger" {
   var (held, scene) = holding(:notch)
   held.press(scene.terraces.spout(lip), scene)
   held.pass_time(0.1, edit scene)
-  expect changes(World(1), scene).is_empty()
+  expect moved_lips(World(1), scene).is_empty()
 }
 
 test "a drag cuts the rim that it starts on, and follows its path around a corner" {
@@ -113,10 +106,11 @@ test "a drag cuts the rim that it starts on, and follows its path around a corne
   held.press(start, scene)
   held.move(corner, edit scene)
   held.move(corner + vec2(8, 0), edit scene)
-  cuts = changes(World(1), scene)
-  expect cuts.has((lip, -12)) and cuts.any(((id, _)) => scene.terraces.spans[id].left > start.x + 2)
-  for (id, _) in cuts {
-    spout = scene.terraces.spout(Size(id))
+  cuts = moved_lips(World(1), scene)
+  expect cuts.has((lip, rise, rise - 12))
+    and cuts.any(((id, _, _)) => scene.terraces.spans[id].left > start.x + 2)
+  for (id, _, _) in cuts {
+    spout = scene.terraces.spout(id)
     expect (spout.x - corner.x).abs() < 1.5 or (spout.y - corner.y).abs() < 1.5
   }
 }
@@ -145,7 +139,7 @@ test "a pointer that trembles where two lips meet doesn't build them to the top"
     held.move(vec2(32.15 + F32(twitch % 2) * 0.07, 10.17), edit scene)
   }
 
-  expect changes(World(1), scene).map(((_, change)) => change).max() == 12
+  expect moved_lips(World(1), scene).map(((_, was, now)) => now - was).max() == 12
 }
 
 test "only time makes a second stroke, however the pointer wanders about one spot" (seed: Int) {
@@ -158,7 +152,7 @@ test "only time makes a second stroke, however the pointer wanders about one spo
     held.move(spot + (vec2(x, y) - 0.5) * 0.55, edit scene)
   }
 
-  expect changes(first, scene).all(((_, change)) => change == 12)
+  expect moved_lips(first, scene).all(((_, was, now)) => now - was == 12)
 }
 
 test "a drag that goes back along its channel cuts it deeper" {

@@ -1,7 +1,7 @@
 // These hold and tap the highest spring, in a window of 880 by 520.
 import test_tabs { BrowserTab, wait }
 import ./helpers/devices { Device, Pointer }
-import ./helpers/tabs { click_at, moved_rims, open_paused_at, saved_world }
+import ./helpers/tabs { click_at, open_paused_at, saved_world, settled_moves }
 import ./rules/drops { Dye }
 
 with test_tabs
@@ -27,7 +27,7 @@ test "a spring that's held keeps its color, and one that's tapped changes it, at
   click_at(tab, 440.0, 360.0)
   expect dye_after(edit mouse, 5s) == :turquoise
   tab.press("z")
-  expect moved_rims(tab) == []
+  expect settled_moves(tab) == []
 
   expect dye_after(edit finger, 1s) == :turquoise
   expect dye_after(edit keys, 1s) == :turquoise

@@ -2,7 +2,7 @@
 import test_tabs { BrowserTab, css, wait }
 import ./helpers/devices { Device, Pointer }
 import ./helpers/sights { open_paused }
-import ./helpers/tabs { click_at, saved_world }
+import ./helpers/tabs { click_at, saved_world, settled_moves }
 import ./world { World }
 
 with test_tabs
@@ -16,18 +16,7 @@ fn open_zoomed(width: Int, height: Int) -> BrowserTab {
   tab
 }
 
-// How far each lip has moved, for those that have. No spring may have changed.
-fn changes(tab: BrowserTab) -> List<Int> {
-  wait(2s)
-  (first, now) = (World(1), saved_world(tab))
-  expect now.springs == first.springs
-  List
-    .filled_by(
-      first.terraces.lips.size,
-      lip => now.hill.stone.rise(lip) - first.hill.stone.rise(lip),
-    )
-    .filter(change => change != 0)
-}
+fn has_first_springs(tab: BrowserTab) -> Bool { saved_world(tab).springs == World(1).springs }
 
 test "a click on the totals, the card or the hint carves nothing, and one in plain view does" {
   set_time_limit(12m)
@@ -40,10 +29,10 @@ test "a click on the totals, the card or the hint carves nothing, and one in pla
   wait(2s)
   tab.point_at(css("canvas"), 640.0, 360.0)
   tab.pointer_up()
-  expect changes(tab) == []
+  expect settled_moves(tab) == [] and has_first_springs(tab)
 
   click_at(tab, 640.0, 360.0)
-  expect changes(tab) == [-12]
+  expect settled_moves(tab) == [(991, 27, 15)] and has_first_springs(tab)
 }
 
 test "in a short, wide window, no tool's hint lies over the hill's foot" {
@@ -71,7 +60,7 @@ test "a tap on a phone's hint carves nothing" {
   hint = tab.bounding_box(css(".hint"))
   tab.finger_down(css("canvas"), 160.0, hint.y + hint.height / 2.0)
   tab.finger_up()
-  expect changes(tab) == []
+  expect settled_moves(tab) == [] and has_first_springs(tab)
 }
 
 test "no pointer changes the hill from any panel, though it's held and then dragged off" {
@@ -107,13 +96,13 @@ test "no pointer changes the hill from any panel, though it's held and then drag
 
   tab.set_storage_full(false)
   wait(5s)
-  expect changes(tab) == []
+  expect settled_moves(tab) == [] and has_first_springs(tab)
 
   // A drag that begins on the hill still carves, even where it passes under a panel.
   pointer.press_at(120.0, 224.0)
   pointer.move_to(120.0, 40.0)
   pointer.lift()
-  expect changes(tab).size > 4
+  expect settled_moves(tab).size > 4 and has_first_springs(tab)
 }
 
 test "the card stays up while the mouse rests on it or clicks it" {

@@ -4,7 +4,7 @@ import shading { vec2 }
 import test_tabs { css, wait }
 import ./helpers/hills { spot_on }
 import ./helpers/sights { Sight, open_paused }
-import ./helpers/tabs { figures, released, saved_text, saved_world }
+import ./helpers/tabs { figures, released, saved_text, saved_world, settled_moves }
 import ./rules/drops { Dye }
 import ./rules/routes { route_on }
 import ./world { World }
@@ -74,25 +74,20 @@ test "all the strokes of a held press are taken back, once it's let go" {
   expect height_of(sight, lip) == 19
 }
 
-fn moved_lips(sight: Sight) -> List<Size> {
-  (first, now) = (World(1).hill.stone.heights, settled(sight).hill.stone.heights)
-  List.filled_by(first.size, lip => Size(lip)).filter(lip => now[lip] != first[lip])
-}
-
 test "a drag is one step, and only the last press is taken back" {
   set_time_limit(12m)
   (sight, from, to) = (open_paused(), vec2(35, 26), vec2(35, 29))
   sight.drag(from, to)
-  five = moved_lips(sight)
+  five = settled_moves(sight.tab)
   expect five.size == 5
   sight.tab.press("ctrl+z")
-  expect moved_lips(sight) == []
+  expect settled_moves(sight.tab) == []
 
   sight.drag(from, to)
   notched = settled(sight).hill.stone.heights
   sight.tab.click("Raise")
   tap_lip(sight, spillway(3))
-  expect moved_lips(sight) == [spillway(3)] + five
+  expect settled_moves(sight.tab) == [(spillway(3), 20, 32)] + five
   for _ in 0..2 { sight.tab.press("z") }
   expect settled(sight).hill.stone.heights == notched
 }

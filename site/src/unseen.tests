@@ -1,6 +1,6 @@
 // These press the hill while it isn't drawn, in a window of 880 by 520.
 import test_tabs { BrowserTab, becomes_true, css, open_blank_tab, wait }
-import ./helpers/tabs { click_at, moved_rims, open_paused_at, saved_world }
+import ./helpers/tabs { click_at, open_paused_at, saved_world, settled_moves }
 import ./world { World }
 
 with test_tabs
@@ -23,13 +23,13 @@ test "while the GPU is lost, presses and Undo change nothing, and Undo keeps its
   expect tab.count(css(".rim .changed")) == 0
   click_at(tab, 434.0, 56.0)
   tab.press("z")
-  expect tab.is_disabled("Undo") and moved_rims(tab) == [(1624, 24, 12)]
+  expect tab.is_disabled("Undo") and settled_moves(tab) == [(1624, 24, 12)]
   expect saved_world(tab).springs == World(1).springs
 
   wait_for_gpu(tab)
   tab.press("z")
   click_at(tab, 450.0, 240.0)
-  expect moved_rims(tab) == [(912, 18, 6)]
+  expect settled_moves(tab) == [(912, 18, 6)]
 }
 
 test "a press that's held as the GPU goes, or as the tab is hidden, ends there and can be undone" {
@@ -50,9 +50,9 @@ test "a press that's held as the GPU goes, or as the tab is hidden, ends there a
   wait(2s)
   tab.point_at(css("canvas"), 470.0, 260.0)
   tab.pointer_up()
-  expect moved_rims(tab) == [(912, 18, 30)]
+  expect settled_moves(tab) == [(912, 18, 30)]
   tab.press("z")
-  expect moved_rims(tab) == []
+  expect settled_moves(tab) == []
 }
 
 test "in a browser that has no WebGPU, Space carves nothing" {
@@ -63,5 +63,5 @@ test "in a browser that has no WebGPU, Space carves nothing" {
   for _ in 0..2 { tab.press_in(css("canvas"), "space") }
   wait(2s)
   tab.reload()
-  expect moved_rims(tab) == []
+  expect settled_moves(tab) == []
 }

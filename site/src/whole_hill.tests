@@ -2,7 +2,7 @@
 import json
 import random { Rng }
 import ./hand { Hand, Tool }
-import ./helpers/hills { Place, Seed, somewhere }
+import ./helpers/hills { Place, Seed, moved_lips, somewhere }
 import ./picture/droplets { Droplet }
 import ./picture/looks { Looks }
 import ./rules/census { Ledger, Sounding, Survey }
@@ -90,10 +90,7 @@ test "after any play, a whole hill's figures are true, and a flood drains to the
 
   // Strokes have cut and built some lips, and the crust has added to others.
   var played = copy session.world.hill
-  changes = List.filled_by(
-    played.stone.lips.size,
-    lip => played.stone.rise(lip) - first.hill.stone.rise(lip),
-  )
+  changes = moved_lips(first, session.world).map(((_, was, now)) => now - was)
   expect changes.has(-12) and changes.has(12) and changes.has(2)
   expect_true_figures(played)
 

@@ -1,4 +1,4 @@
-// Finds places on a whole hill, with no page.
+// Finds places on a whole hill, and what has changed on it, with no page.
 import random { Rng }
 import shading { Vec2, vec2 }
 import ../hand { Hand }
@@ -6,6 +6,16 @@ import ../world { World }
 
 // The page picks a new hill's seed from these.
 pub type Seed = Int where 0 <= it < 1_000_000
+
+// Each lip that has moved, with its rise before and after.
+pub fn moved_lips(before: World, after: World) -> List<(Size, Int, Int)> {
+  List
+    .filled_by(
+      before.terraces.lips.size,
+      lip => (Size(lip), before.hill.stone.rise(lip), after.hill.stone.rise(lip)),
+    )
+    .filter(((_, was, now)) => now != was)
+}
 
 // A point from which a tool takes this lip, and not a spring.
 pub fn spot_on(scene: World, lip: Size) -> Vec2 {

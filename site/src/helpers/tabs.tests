@@ -2,6 +2,7 @@
 import json
 import test_tabs { BrowserTab, css, open_blank_tab, wait }
 import ../world { SavedWorld, World }
+import ./hills { moved_lips }
 
 // The page is paused before its first tick, so it shows just what `World(1)` or its save holds.
 pub fn open_paused_at(
@@ -45,14 +46,14 @@ pub fn click_at(tab: BrowserTab, x: F64, y: F64) {
   tab.pointer_up()
 }
 
-// Each lip that isn't as its hill grew, with its rise then and now, as saved two seconds from now.
-pub fn moved_rims(tab: BrowserTab) -> List<(Int, Int, Int)> {
-  wait(2s)
+// The lips of the saved hill that aren't as its seed laid them out.
+pub fn saved_moves(tab: BrowserTab) -> List<(Size, Int, Int)> {
   kept = saved_world(tab)
-  List
-    .filled_by(
-      kept.first_rises.size,
-      lip => (Int(lip), kept.first_rises[lip], kept.hill.stone.rise(lip)),
-    )
-    .filter(((_, first, now)) => now != first)
+  moved_lips(World(kept.seed), kept)
+}
+
+// The same, once the page has had the two seconds that it may take to save a change.
+pub fn settled_moves(tab: BrowserTab) -> List<(Size, Int, Int)> {
+  wait(2s)
+  saved_moves(tab)
 }
