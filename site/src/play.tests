@@ -156,29 +156,3 @@ test "the view, the tools' buttons, the help and the window's size leave the hil
   expect released(sight.tab) == 7712
   expect card_at(sight, rim) == notched
 }
-
-test "the water outlasts the loss of the GPU" {
-  set_time_limit(12m)
-  sight = open_paused()
-  sight.run_for(1s)
-  sight.tab.lose_gpu(missing_for: 3s)
-  wait(3s)
-  expect sight.tab.texts(css(".alert"))
-    == ["The browser has lost its GPU. The hill will wait for it."]
-  wait(3s)
-  expect sight.tab.count(css(".alert")) == 0
-  sight.run_for(1s)
-  sight.draw()
-  expect released(sight.tab) == 7680 + 64
-  expect sight.shade_at(vec2(70, 31)).brightness() > 100
-}
-
-test "on a phone, the toolbar is one row that fits" {
-  set_time_limit(12m)
-  tab = open_paused().tab
-  for (width, height) in [(360, 740), (320, 568), (481, 800), (568, 320)] {
-    tab.resize(width, height)
-    (first, last) = (tab.bounding_box("Notch"), tab.bounding_box("Help"))
-    expect first.x > 0.0 and last.x + last.width < F64(width) and last.y < first.y + first.height
-  }
-}

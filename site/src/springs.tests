@@ -1,4 +1,4 @@
-// These hold and tap the highest spring, in a window of 880 by 520.
+// These work the springs on the page, in a window of 880 by 520.
 import test_tabs { BrowserTab, wait }
 import ./helpers/devices { Device, Pointer }
 import ./helpers/tabs { click_at, open_paused_at, saved_world, settled_moves }

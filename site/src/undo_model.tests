@@ -1,4 +1,5 @@
-// These take presses back while the water runs, in a window that shows ten pixels to a unit.
+// These take presses back while the water runs, with no page, and compare Undo with a slow model.
+// Their window shows ten pixels to a unit.
 import json
 import random { Rng }
 import shading { Vec2 }
@@ -7,6 +8,7 @@ import ./hand { Tool }
 import ./helpers/hills { Place, somewhere }
 import ./rules/census { Sounding }
 import ./rules/drops { Dye }
+import ./rules/hill { Hill }
 import ./rules/model { pool_names }
 import ./world { World, ticks_per_second }
 

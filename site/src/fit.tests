@@ -1,8 +1,9 @@
-// These open the page on the smallest phone, which is 320 by 568.
+// These check that the toolbar, the hint and the card fit each size of window.
 import json
 import shading { Vec2, vec2 }
 import test_tabs { BrowserTab, css, wait }
 import ./camera { Camera }
+import ./helpers/sights { open_paused }
 import ./helpers/tabs { open_paused_at }
 import ./rules/drops { Drops, Dye }
 import ./rules/routes { route_on }
@@ -10,6 +11,7 @@ import ./world { SavedWorld, World }
 
 with test_tabs
 
+// The smallest phone is 320 by 568.
 fn open_phone(saved: SavedWorld) -> BrowserTab {
   open_paused_at(320, 568, save: json.encode(saved), has_touch_screen: true)
 }
@@ -22,7 +24,7 @@ fn position_of(point: Vec2) -> (F64, F64) {
   (F64(share.x) * 320.0, F64(share.y) * 568.0)
 }
 
-test "the toolbar is one row, and no tool's hint hides the hill's foot" {
+test "on the smallest phone, the toolbar is one row, and no tool's hint hides the hill's foot" {
   set_time_limit(12m)
   scene = World(1)
   tab = open_phone(scene.to_saved())
@@ -48,6 +50,35 @@ test "on larger touch screens, the toolbar is still one row, and clear of the zo
     (first, last) = (tab.bounding_box("Notch"), tab.bounding_box("Help"))
     edge = if tab.is_visible("Zoom in") { tab.bounding_box("Zoom in").x } else { F64(width) }
     expect first.x > 0.0 and last.x + last.width < edge and last.y < first.y + first.height
+  }
+}
+
+test "on a phone, the toolbar is one row that fits" {
+  set_time_limit(12m)
+  tab = open_paused().tab
+  for (width, height) in [(360, 740), (320, 568), (481, 800), (568, 320)] {
+    tab.resize(width, height)
+    (first, last) = (tab.bounding_box("Notch"), tab.bounding_box("Help"))
+    expect first.x > 0.0 and last.x + last.width < F64(width) and last.y < first.y + first.height
+  }
+}
+
+test "in a short, wide window, no tool's hint lies over the hill's foot" {
+  set_time_limit(12m)
+  (terraces, tab) = (World(1).terraces, open_paused().tab)
+  for (width, height) in [(1000, 600), (900, 500), (1280, 720), (1440, 800), (1920, 961)] {
+    tab.resize(width, height)
+    scale = min(F64(width) / 88.0, F64(height) / 52.0)
+    for tool in ["Notch", "Raise", "Look"] {
+      tab.click(tool)
+      (hint, notch) = (tab.bounding_box(css(".hint")), tab.bounding_box("Notch"))
+      expect hint.x > 0.0 and (hint.x + hint.width < notch.x or hint.y + hint.height < notch.y)
+      for lip in 0..terraces.lips.size {
+        x = F64(width) / 2.0 + F64(terraces.landing(lip).x - 44) * scale
+        y = F64(height) / 2.0 + F64(terraces.landing(lip).y - 26) * scale
+        expect y < hint.y - 10.0 or x > hint.x + hint.width + 10.0
+      }
+    }
   }
 }
 

@@ -1,11 +1,33 @@
-// These press the hill while it isn't drawn, in a window of 880 by 520.
-import test_tabs { BrowserTab, becomes_true, css, open_blank_tab, wait }
-import ./helpers/tabs { click_at, open_paused_at, saved_world, settled_moves }
+// These take the picture away, by losing the GPU, having none or hiding the tab.
+import shading { vec2 }
+import test_tabs { BrowserTab, becomes_true, css, open_blank_tab, open_tab, wait }
+import ./helpers/sights { open_paused }
+import ./helpers/tabs { click_at, open_paused_at, released, saved_world, settled_moves }
 import ./world { World }
 
 with test_tabs
 
 fn wait_for_gpu(tab: BrowserTab) { expect becomes_true(2m, () => tab.count(css(".alert")) == 0) }
+
+test "a browser with no GPU is told so" {
+  expect open_tab("/").is_visible("This page needs a browser that has WebGPU.")
+}
+
+test "the water outlasts the loss of the GPU" {
+  set_time_limit(12m)
+  sight = open_paused()
+  sight.run_for(1s)
+  sight.tab.lose_gpu(missing_for: 3s)
+  wait(3s)
+  expect sight.tab.texts(css(".alert"))
+    == ["The browser has lost its GPU. The hill will wait for it."]
+  wait(3s)
+  expect sight.tab.count(css(".alert")) == 0
+  sight.run_for(1s)
+  sight.draw()
+  expect released(sight.tab) == 7680 + 64
+  expect sight.shade_at(vec2(70, 31)).brightness() > 100
+}
 
 test "while the GPU is lost, presses and Undo change nothing, and Undo keeps its step" {
   set_time_limit(12m)

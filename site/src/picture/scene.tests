@@ -1,11 +1,11 @@
-// These open the page, and compare what it shows with a world of their own.
+// These open the page, and compare its picture with a world of their own.
 import shading { Vec2, vec2 }
-import test_tabs { css, open_tab, wait }
-import ./helpers/sights { open_close_to, open_paused, pure_dye }
-import ./picture/droplets { Droplet }
-import ./rules/census
-import ./rules/drops { Dye }
-import ./world { World }
+import test_tabs
+import ../helpers/sights { open_close_to, open_paused, pure_dye }
+import ../rules/census
+import ../rules/drops { Dye }
+import ../world { World }
+import ./droplets { Droplet }
 
 with test_tabs
 
@@ -41,10 +41,6 @@ fn dry_lip(scene: World) -> Size {
     id => wall_height(scene, id) > 0.6
       and scene.hill.water[scene.terraces.lips[id].upper].total() == 0,
   )
-}
-
-test "a browser with no GPU is told so" {
-  expect open_tab("/").is_visible("This page needs a browser that has WebGPU.")
 }
 
 test "pale stone stands against dark woods, sky and sea, and full basins have their water's color" {

@@ -2,12 +2,12 @@
 import json
 import shading { Vec2, vec2 }
 import test_tabs { css, wait }
-import ./helpers/sights { Shade, Sight, open_close_to, open_paused }
-import ./helpers/tabs { released, saved_text }
-import ./picture/courses { gate }
-import ./rules/drops { Dye }
-import ./rules/routes { Route, route_on }
-import ./world { World }
+import ../helpers/sights { Shade, Sight, open_close_to, open_paused }
+import ../helpers/tabs { released, saved_text }
+import ../rules/drops { Dye }
+import ../rules/routes { Route, route_on }
+import ../world { World }
+import ./courses { gate }
 
 with test_tabs
 
