@@ -4,6 +4,9 @@ import assert from "node:assert/strict";
 import { setTimeout as sleep } from "node:timers/promises";
 import { onFirstHill } from "./support/chromium.mjs";
 
+// These are as in site/src/helpers/landmarks.tests.
+const upperRim = [450, 240], upperLip = 912, highestSpring = [434, 56];
+
 await onFirstHill(async (page) => {
   const first = await page.saved();
 
@@ -12,7 +15,7 @@ await onFirstHill(async (page) => {
     .map((height, lip) => [lip, height - first.hill.heights[lip]])
     .filter(([, change]) => change !== 0);
 
-  const letGoOfLeftFirst = (x, y, heldFor) => page.betweenFrames(() => page.mouse(
+  const letGoOfLeftFirst = ([x, y], heldFor) => page.betweenFrames(() => page.mouse(
     [-heldFor, "mousePressed", x, y, "left", 1],
     [-40, "mousePressed", x, y, "right", 3],
     [0, "mouseReleased", x, y, "left", 2],
@@ -20,16 +23,16 @@ await onFirstHill(async (page) => {
 
   await page.press("2");
   await page.frames(20);
-  await letGoOfLeftFirst(450, 240, 80);
+  await letGoOfLeftFirst(upperRim, 80);
   await page.mouse([0, "mouseMoved", 470, 260, "right", 2]);
   await sleep(2000);
   assert.equal(await page.read("document.querySelector('.rim .changed') !== null"), false);
   await page.mouse([0, "mouseReleased", 470, 260, "right", 0]);
   await page.until("document.querySelector('.rim .changed')");
-  assert.deepEqual(await moved(), [[912, 12]]);
+  assert.deepEqual(await moved(), [[upperLip, 12]]);
 
   // A spring that was held is left behind too, so there's still the rim to take back.
-  await letGoOfLeftFirst(434, 56, 1000);
+  await letGoOfLeftFirst(highestSpring, 1000);
   await page.mouse([0, "mouseMoved", 470, 260, "right", 2], [0, "mouseReleased", 470, 260, "right", 0]);
   assert.deepEqual((await page.saved()).springs, first.springs);
   await page.press("z");

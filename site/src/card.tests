@@ -1,6 +1,7 @@
 // These read a route, a rim and a preview from the card.
 import shading { Vec2, vec2 }
 import test_tabs { BrowserTab, css, wait }
+import ./helpers/landmarks { in_a_dry_basin }
 import ./helpers/sights { open_paused }
 import ./helpers/tabs { figures }
 import ./rules/census { Sounding }
@@ -32,7 +33,7 @@ test "the card gives a basin's route, and the height and the stain of its outlet
 
 // A dry basin's outlet, and a point of the basin that's beside it.
 fn dry_outlet(scene: World) -> (Size, Size, Vec2) {
-  basin = scene.terraces.nearest_basin(vec2(47.3, 17.1))
+  basin = scene.terraces.nearest_basin(in_a_dry_basin)
   lip = route_on(scene.hill, basin).stages[0].spillway
   (basin, lip, scene.terraces.spout(lip) - vec2(0, 0.05))
 }

@@ -3,6 +3,7 @@ import random
 import shading { Vec2, vec2 }
 import ./hand { Tool }
 import ./helpers/hills { moved_lips }
+import ./helpers/landmarks { highest_spring }
 import ./outlook { Outlook }
 
 type Across = Int where 0 <= it < 880
@@ -16,6 +17,8 @@ pub fn in_a_window(scene: World) -> Controls {
 }
 
 pub fn mouse_at(x: Int, y: Int) -> PointerEvent { PointerEvent { x: F64(x), y: F64(y) } }
+
+const on_spring = PointerEvent { x: highest_spring.0, y: highest_spring.1 }
 
 test "the wheel zooms on the pointer, wherever that is" (x: Across, y: Down) {
   scene = World(1)
@@ -91,11 +94,12 @@ test "however the view moves, the hand stays under the pointer, and carves only 
 test "a held spring shows its route, and its events' times alone say whether that was a tap" {
   (held_ms, frame_seconds) = (each(0.0, 500.0, 501.0, 5000.0), each(0.0, 5.0))
   var scene = World(1), controls = in_a_window(scene)
-  controls.press(PointerEvent { ..mouse_at(434, 56), time_stamp: 9000.0 }, edit scene)
+  trembled = PointerEvent { ..on_spring, x: on_spring.x + 1.0 }
+  controls.press(PointerEvent { ..on_spring, time_stamp: 9000.0 }, edit scene)
   controls.pass_time(frame_seconds, edit scene)
-  controls.move(mouse_at(435, 56), :main, edit scene)
+  controls.move(trembled, :main, edit scene)
   expect Outlook(scene, controls.hand, false, false).streams.size == 1
-  controls.lift(PointerEvent { ..mouse_at(435, 56), time_stamp: 9000.0 + held_ms }, edit scene)
+  controls.lift(PointerEvent { ..trembled, time_stamp: 9000.0 + held_ms }, edit scene)
   expect scene.springs[0].dye == (if held_ms > 500.0 { :turquoise } else { :gold })
   expect scene.is_edited == (held_ms <= 500.0)
 }
@@ -111,7 +115,7 @@ test "whichever buttons go down and up, the hill changes only under the main one
     match rng.below(5) {
       0 => left = not left
       1 => right = not right
-      2 => mouse = mouse_at(434, 56)
+      2 => mouse = on_spring
       else => mouse = mouse_at(300 + rng.below(300), 200 + rng.below(100))
     }
 

@@ -1,6 +1,7 @@
 // These play with the keys alone. In a Sight's window, each step of the crosshair is one unit.
 import shading { Vec2, vec2 }
 import test_tabs { BrowserTab, css, wait }
+import ./helpers/landmarks { middle_lip }
 import ./helpers/sights { Sight, open_paused }
 import ./helpers/tabs { open_paused_at, saved_world, settled_moves }
 
@@ -119,7 +120,7 @@ test "after a resize, the card is still the crosshair's, and Space carves the ri
   expect center_of_crosshair(tab) == (500.0, 300.0)
   expect previewed(tab) == ["17 → 16", "80 → 34", "27 → 15"]
   tab.press("space")
-  expect settled_moves(tab) == [(991, 27, 15)]
+  expect settled_moves(tab) == [(middle_lip, 27, 15)]
   expect previewed(tab).map(figure => Text(figure.cut(' ').0)) == ["16", "34", "15"]
 }
 

@@ -1,8 +1,11 @@
 // These take the picture away, by losing the GPU, having none or hiding the tab.
 import shading { vec2 }
 import test_tabs { BrowserTab, becomes_true, css, open_blank_tab, open_tab, wait }
+import ./helpers/landmarks { highest_spring, lower_lip, lower_rim, upper_lip, upper_rim }
 import ./helpers/sights { open_paused }
-import ./helpers/tabs { click_at, open_paused_at, released, saved_world, settled_moves }
+import ./helpers/tabs {
+  click_at, move_mouse, open_paused_at, press_mouse, released, saved_world, settled_moves,
+}
 import ./world { World }
 
 with test_tabs
@@ -32,34 +35,32 @@ test "the water outlasts the loss of the GPU" {
 test "while the GPU is lost, presses and Undo change nothing, and Undo keeps its step" {
   set_time_limit(12m)
   tab = open_paused_at(880, 520)
-  click_at(tab, 440.0, 360.0)
+  click_at(tab, lower_rim)
   tab.lose_gpu(missing_for: 1m)
 
-  // The alert lies over (450, 240).
+  // The alert lies over the upper rim.
   tab.click(css(".alert"))
-  click_at(tab, 450.0, 280.0)
-  tab.point_at(css("canvas"), 300.0, 300.0)
-  tab.pointer_down()
-  tab.point_at(css("canvas"), 600.0, 330.0)
+  click_at(tab, (450.0, 280.0))
+  press_mouse(tab, (300.0, 300.0))
+  move_mouse(tab, (600.0, 330.0))
   tab.pointer_up()
   expect tab.count(css(".rim .changed")) == 0
-  click_at(tab, 434.0, 56.0)
+  click_at(tab, highest_spring)
   tab.press("z")
-  expect tab.is_disabled("Undo") and settled_moves(tab) == [(1624, 24, 12)]
+  expect tab.is_disabled("Undo") and settled_moves(tab) == [(lower_lip, 24, 12)]
   expect saved_world(tab).springs == World(1).springs
 
   wait_for_gpu(tab)
   tab.press("z")
-  click_at(tab, 450.0, 240.0)
-  expect settled_moves(tab) == [(912, 18, 6)]
+  click_at(tab, upper_rim)
+  expect settled_moves(tab) == [(upper_lip, 18, 6)]
 }
 
 test "a press that's held as the GPU goes, or as the tab is hidden, ends there and can be undone" {
   set_time_limit(24m)
   (hides, tab) = (each(false, true), open_paused_at(880, 520))
   tab.click("Raise")
-  tab.point_at(css("canvas"), 450.0, 240.0)
-  tab.pointer_down()
+  press_mouse(tab, upper_rim)
   wait(250ms)
   if hides {
     tab.hide()
@@ -70,9 +71,9 @@ test "a press that's held as the GPU goes, or as the tab is hidden, ends there a
   }
 
   wait(2s)
-  tab.point_at(css("canvas"), 470.0, 260.0)
+  move_mouse(tab, (470.0, 260.0))
   tab.pointer_up()
-  expect settled_moves(tab) == [(912, 18, 30)]
+  expect settled_moves(tab) == [(upper_lip, 18, 30)]
   tab.press("z")
   expect settled_moves(tab) == []
 }

@@ -3,6 +3,7 @@ import json
 import shading { Vec2, vec2 }
 import test_tabs { BrowserTab, css, wait }
 import ./camera { Camera }
+import ./helpers/landmarks { in_a_dry_basin }
 import ./helpers/sights { open_paused }
 import ./helpers/tabs { open_paused_at }
 import ./rules/drops { Drops, Dye }
@@ -85,7 +86,7 @@ test "in a short, wide window, no tool's hint lies over the hill's foot" {
 test "the fullest card fits, and stays well above the middle of the hill" {
   set_time_limit(12m)
   scene = World(1)
-  basin = scene.terraces.nearest_basin(vec2(47.3, 17.1))
+  basin = scene.terraces.nearest_basin(in_a_dry_basin)
   lip = route_on(scene.hill, basin).stages[0].spillway
   var saved = scene.to_saved()
   saved.hill.stains[lip] = Drops { turquoise: 12_345, gold: 12_345, rose: 12_345, indigo: 12_345 }

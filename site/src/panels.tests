@@ -2,8 +2,11 @@
 import json
 import test_tabs { BrowserTab, css, wait }
 import ./helpers/devices { Device, Pointer }
+import ./helpers/landmarks { lower_lip, lower_rim, middle_lip, middle_rim }
 import ./helpers/sights { open_paused }
-import ./helpers/tabs { click_at, open_paused_at, saved_text, saved_world, settled_moves }
+import ./helpers/tabs {
+  click_at, move_mouse, open_paused_at, press_mouse, saved_text, saved_world, settled_moves,
+}
 import ./world { World }
 
 with test_tabs
@@ -24,16 +27,15 @@ test "a click on the totals, the card or the hint carves nothing, and one in pla
   tab = open_zoomed(1280, 720)
   hint = tab.bounding_box(css(".hint"))
   on_hint = (hint.x + hint.width / 2.0, hint.y + hint.height / 2.0)
-  for (x, y) in [(120.0, 80.0), (1150.0, 80.0), on_hint] { click_at(tab, x, y) }
-  tab.point_at(css("canvas"), 120.0, 80.0)
-  tab.pointer_down()
+  for spot in [(120.0, 80.0), (1150.0, 80.0), on_hint] { click_at(tab, spot) }
+  press_mouse(tab, (120.0, 80.0))
   wait(2s)
-  tab.point_at(css("canvas"), 640.0, 360.0)
+  move_mouse(tab, (640.0, 360.0))
   tab.pointer_up()
   expect settled_moves(tab) == [] and has_first_springs(tab)
 
-  click_at(tab, 640.0, 360.0)
-  expect settled_moves(tab) == [(991, 27, 15)] and has_first_springs(tab)
+  click_at(tab, (640.0, 360.0))
+  expect settled_moves(tab) == [(middle_lip, 27, 15)] and has_first_springs(tab)
 }
 
 test "a tap on a phone's hint carves nothing" {
@@ -53,7 +55,7 @@ test "no pointer changes the hill from any panel, though it's held and then drag
   // This brings up a notice and the card.
   tab.set_storage_full(true)
   tab.press("3")
-  pointer.press_at(392.0, 160.0)
+  pointer.press_at((392.0, 160.0))
   pointer.lift()
   wait(5s)
 
@@ -67,11 +69,11 @@ test "no pointer changes the hill from any panel, though it's held and then drag
     tab.press(if turn % 2 == 0 { "1" } else { "2" })
     box = tab.bounding_box(css(panel))
     (x, y) = (box.x + box.width / 2.0, box.y + min(box.height / 2.0, 30.0))
-    pointer.press_at(x, y)
+    pointer.press_at((x, y))
     pointer.lift()
-    pointer.press_at(x, y)
+    pointer.press_at((x, y))
     wait(1s)
-    pointer.move_to(x, if y < 200.0 { 200.0 } else { 232.0 })
+    pointer.move_to((x, if y < 200.0 { 200.0 } else { 232.0 }))
     wait(1s)
     pointer.lift()
   }
@@ -81,8 +83,8 @@ test "no pointer changes the hill from any panel, though it's held and then drag
   expect settled_moves(tab) == [] and has_first_springs(tab)
 
   // A drag that begins on the hill still carves, even where it passes under a panel.
-  pointer.press_at(120.0, 224.0)
-  pointer.move_to(120.0, 40.0)
+  pointer.press_at((120.0, 224.0))
+  pointer.move_to((120.0, 40.0))
   pointer.lift()
   expect settled_moves(tab).size > 4 and has_first_springs(tab)
 }
@@ -90,7 +92,7 @@ test "no pointer changes the hill from any panel, though it's held and then drag
 test "the card stays up while the mouse rests on it or clicks it" {
   set_time_limit(12m)
   tab = open_zoomed(800, 400)
-  tab.point_at(css("canvas"), 700.0, 40.0)
+  move_mouse(tab, (700.0, 40.0))
   box = tab.bounding_box(css(".pool"))
   expect box.x < 700.0 < box.x + box.width and box.y < 40.0 < box.y + box.height
   always(
@@ -98,7 +100,7 @@ test "the card stays up while the mouse rests on it or clicks it" {
     () => {
       tab.press("p")
       wait(2s)
-      click_at(tab, 701.0, 41.0)
+      click_at(tab, (701.0, 41.0))
       wait(1s)
     },
   )
@@ -109,15 +111,15 @@ test "the card stays up while the mouse rests on it or clicks it" {
 test "a double click on Cancel carves nothing, and leaves the notch before it to be undone" {
   set_time_limit(12m)
   tab = open_paused_at(880, 520)
-  click_at(tab, 440.0, 360.0)
+  click_at(tab, lower_rim)
   tab.click("New hill")
   wait(1s)
   tab.double_click("Cancel")
-  expect settled_moves(tab) == [(1624, 24, 12)]
+  expect settled_moves(tab) == [(lower_lip, 24, 12)]
   tab.press("z")
   expect settled_moves(tab) == []
-  click_at(tab, 440.0, 360.0)
-  expect settled_moves(tab) == [(1624, 24, 12)]
+  click_at(tab, lower_rim)
+  expect settled_moves(tab) == [(lower_lip, 24, 12)]
 }
 
 test "a double click on Start anew leaves the new hill as it grew" {
@@ -170,15 +172,15 @@ fn close(tab: BrowserTab, closer: Closer, by_finger: Bool = false) {
 test "whatever a click has closed, a press is on a panel for half a second, and no longer" {
   set_time_limit(36m)
   (device, tab) = (each(Device.mouse, :finger, :keys), open_paused_at(880, 520, save: "unreadable"))
-  var pointer = Pointer { tab, device, aim: (440.0, 260.0) }
+  var pointer = Pointer { tab, device, aim: middle_rim }
   for closer in Closer.all {
     close(tab, closer, by_finger: device == :finger)
     wait(500ms)
-    if device != :finger { pointer.move_to(440.0, 260.0) }
+    if device != :finger { pointer.move_to(middle_rim) }
     expect tab.count(css(".rim .changed")) == 0
-    pointer.press_at(440.0, 260.0)
+    pointer.press_at(middle_rim)
     wait(1s)
-    pointer.move_to(440.0, 284.0)
+    pointer.move_to((440.0, 284.0))
     pointer.lift()
     expect tab.is_disabled("Undo")
   }
@@ -186,7 +188,7 @@ test "whatever a click has closed, a press is on a panel for half a second, and 
   expect settled_moves(tab) == []
   close(tab, :cancel, by_finger: device == :finger)
   wait(510ms)
-  pointer.press_at(440.0, 260.0)
+  pointer.press_at(middle_rim)
   pointer.lift()
   expect settled_moves(tab).size == 1
 }
@@ -198,6 +200,6 @@ test "a dialog that a key has closed holds up no press" {
   tab.press("escape")
   tab.press("n")
   tab.press_in("Cancel", "enter")
-  click_at(tab, 440.0, 360.0)
-  expect settled_moves(tab) == [(1624, 24, 12)]
+  click_at(tab, lower_rim)
+  expect settled_moves(tab) == [(lower_lip, 24, 12)]
 }

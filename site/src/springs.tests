@@ -1,13 +1,14 @@
 // These work the springs on the page, in a window of 880 by 520.
 import test_tabs { BrowserTab, wait }
 import ./helpers/devices { Device, Pointer }
+import ./helpers/landmarks { highest_spring, lower_rim, middle_rim }
 import ./helpers/tabs { click_at, open_paused_at, saved_world, settled_moves }
 import ./rules/drops { Dye }
 
 with test_tabs
 
 fn dye_after(edit pointer: Pointer, held_for: Duration) -> Dye {
-  pointer.press_at(434.0, 56.0)
+  pointer.press_at(highest_spring)
   wait(held_for)
   pointer.lift()
   wait(2s)
@@ -15,7 +16,7 @@ fn dye_after(edit pointer: Pointer, held_for: Duration) -> Dye {
 }
 
 fn pointer_on(tab: BrowserTab, device: Device) -> Pointer {
-  Pointer { tab, device, aim: (440.0, 260.0) }
+  Pointer { tab, device, aim: middle_rim }
 }
 
 test "a spring that's held keeps its color, and one that's tapped changes it, at any pace" {
@@ -24,7 +25,7 @@ test "a spring that's held keeps its color, and one that's tapped changes it, at
   var mouse = pointer_on(tab, :mouse)
   var finger = pointer_on(tab, :finger)
   var keys = pointer_on(tab, :keys)
-  click_at(tab, 440.0, 360.0)
+  click_at(tab, lower_rim)
   expect dye_after(edit mouse, 5s) == :turquoise
   tab.press("z")
   expect settled_moves(tab) == []

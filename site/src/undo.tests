@@ -3,6 +3,7 @@ import json
 import shading { vec2 }
 import test_tabs { css, wait }
 import ./helpers/hills { spot_on }
+import ./helpers/landmarks { lake_outlet }
 import ./helpers/sights { Sight, open_paused }
 import ./helpers/tabs { figures, released, saved_text, saved_world, settled_moves }
 import ./rules/drops { Dye }
@@ -183,14 +184,14 @@ test "a new hill leaves nothing to take back, unless it's canceled" {
 test "a lake's drops come back from the sea, the totals add up, and play goes on" {
   set_time_limit(12m)
   sight = open_paused()
-  tap_lip(sight, 1763)
+  tap_lip(sight, lake_outlet)
   sight.run_for(10s)
   [in_pools, in_falls, gone, all] = figures(sight.tab, ".totals") else panic("there are four")
   sight.tab.click("Undo")
   expect figures(sight.tab, ".totals") == [in_pools + 56, in_falls, gone - 56, all]
 
   sight.tab.press("p")
-  tap_lip(sight, 1763)
+  tap_lip(sight, lake_outlet)
   sight.tab.click("Undo")
   wait(1s)
   expect released(sight.tab) == all + 32

@@ -6,14 +6,12 @@ import shading { Vec2 }
 import ./controls { Controls, in_a_window }
 import ./hand { Tool }
 import ./helpers/hills { Place, somewhere }
+import ./helpers/landmarks { lake_outlet }
 import ./rules/census { Sounding }
 import ./rules/drops { Dye }
 import ./rules/hill { Hill }
 import ./rules/model { pool_names }
 import ./world { World, ticks_per_second }
-
-// The outlet of a lake of 378 drops on the first hill.
-const lake_outlet = 1763
 
 fn over(point: Vec2) -> PointerEvent {
   PointerEvent { x: F64(point.x) * 10.0, y: F64(point.y) * 10.0 }

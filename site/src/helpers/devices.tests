@@ -1,18 +1,20 @@
 // Makes the same presses by the mouse, a finger and the crosshair.
 import test_tabs { BrowserTab, css }
+import ./landmarks { Spot }
 
 pub type Device = mouse | finger | keys
 
 // `aim` is where the crosshair is, which begins at the middle of the window.
-pub data Pointer { tab: BrowserTab, device: Device, aim: (F64, F64) }
+pub data Pointer { tab: BrowserTab, device: Device, aim: Spot }
 
-pub fn Pointer.press_at(edit self, x: F64, y: F64) {
-  if @device == :finger { return @tab.finger_down(css("canvas"), x, y) }
-  @move_to(x, y)
+pub fn Pointer.press_at(edit self, spot: Spot) {
+  if @device == :finger { return @tab.finger_down(css("canvas"), spot.0, spot.1) }
+  @move_to(spot)
   if @device == :mouse { @tab.pointer_down() } else { @tab.key_down("space") }
 }
 
-pub fn Pointer.move_to(edit self, x: F64, y: F64) {
+pub fn Pointer.move_to(edit self, spot: Spot) {
+  (x, y) = spot
   match @device {
     :mouse => @tab.point_at(css("canvas"), x, y)
     :finger => @tab.finger_move(css("canvas"), x, y)

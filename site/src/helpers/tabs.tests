@@ -1,8 +1,9 @@
-// Opens the page, and reads its figures and its save.
+// Opens the page, works its mouse, and reads its figures and its save.
 import json
 import test_tabs { BrowserTab, css, open_blank_tab, wait }
 import ../world { SavedWorld, World }
 import ./hills { moved_lips }
+import ./landmarks { Spot }
 
 // The page is paused before its first tick, so it shows just what `World(1)` or its save holds.
 pub fn open_paused_at(
@@ -40,9 +41,15 @@ pub fn saved_world(tab: BrowserTab) -> World {
   World.restore(json.decode_saved<SavedWorld>(saved_text(tab))) else panic("the save is unsound")
 }
 
-pub fn click_at(tab: BrowserTab, x: F64, y: F64) {
-  tab.point_at(css("canvas"), x, y)
+pub fn move_mouse(tab: BrowserTab, spot: Spot) { tab.point_at(css("canvas"), spot.0, spot.1) }
+
+pub fn press_mouse(tab: BrowserTab, spot: Spot) {
+  move_mouse(tab, spot)
   tab.pointer_down()
+}
+
+pub fn click_at(tab: BrowserTab, spot: Spot) {
+  press_mouse(tab, spot)
   tab.pointer_up()
 }
 

@@ -2,6 +2,7 @@
 import json
 import shading { Vec2, vec2 }
 import test_tabs { css, wait }
+import ../helpers/landmarks { in_a_dry_basin }
 import ../helpers/sights { Shade, Sight, open_close_to, open_paused }
 import ../helpers/tabs { released, saved_text }
 import ../rules/drops { Dye }
@@ -58,7 +59,7 @@ test "a spring that's being dragged shows its route in its color, with Streams o
 test "a finger draws a basin's route in white, and a tool on its outlet dots the way it would turn" {
   set_time_limit(12m)
   (scene, sight) = (World(1), open_paused())
-  basin = scene.terraces.nearest_basin(vec2(47.3, 17.1))
+  basin = scene.terraces.nearest_basin(in_a_dry_basin)
   (route, heart) = (route_on(scene.hill, basin), scene.terraces.bowls[basin].heart())
   var raised = copy scene
   raised.carve(route.stages[0].spillway, 12)
