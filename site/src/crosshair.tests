@@ -1,9 +1,9 @@
 // These play with the keys alone. In a Sight's window, each step of the crosshair is one unit.
 import shading { Vec2, vec2 }
 import test_tabs { BrowserTab, css, wait }
-import ./helpers/landmarks { middle_lip }
+import ./helpers/landmarks { lower_rim, middle_lip, middle_rim }
 import ./helpers/sights { Sight, open_paused }
-import ./helpers/tabs { open_paused_at, saved_world, settled_moves }
+import ./helpers/tabs { move_mouse, open_paused_at, saved_world, settled_moves }
 
 with test_tabs
 
@@ -170,4 +170,29 @@ test "a resize with Space held is no drag, and the tool keeps a rim that stays u
   sight.tab.key_up("space")
   expect settled_moves(sight.tab).map(((_, first, now)) => now - first)
     == [if steps == 0 { 24 } else { 12 }]
+}
+
+test "the mouse can't take the hand while Space is held, and takes it with its next move" {
+  set_time_limit(12m)
+  tab = open_paused_at(880, 520)
+  tab.click("Raise")
+  tab.press_in(css("canvas"), "space")
+  expect center_of_crosshair(tab) == middle_rim
+  tab.key_down("space")
+  wait(250ms)
+  for spot in [(300.0, 300.0), (600.0, 330.0)] { move_mouse(tab, spot) }
+  tab.key_up("space")
+  expect center_of_crosshair(tab) == middle_rim and settled_moves(tab) == [(middle_lip, 27, 39)]
+  move_mouse(tab, lower_rim)
+  expect tab.count(css(".crosshair")) == 0
+}
+
+test "the crosshair stops at the window's edge, and one step brings it back" {
+  set_time_limit(12m)
+  sight = Sight { tab: open_paused_at(880, 520) }
+  sight.tab.press_in(css("canvas"), "space")
+  walk(sight, 60, 0)
+  expect center_of_crosshair(sight.tab) == (880.0, 260.0)
+  walk(sight, -1, 0)
+  expect center_of_crosshair(sight.tab) == (872.0, 260.0) and settled_moves(sight.tab) == []
 }

@@ -6,7 +6,7 @@ import ./helpers/sights { open_paused }
 import ./helpers/tabs {
   click_at, move_mouse, open_paused_at, press_mouse, released, saved_world, settled_moves,
 }
-import ./world { World }
+import ./world { Spring, World }
 
 with test_tabs
 
@@ -76,6 +76,45 @@ test "a press that's held as the GPU goes, or as the tab is hidden, ends there a
   expect settled_moves(tab) == [(upper_lip, 18, 30)]
   tab.press("z")
   expect settled_moves(tab) == []
+}
+
+test "a spring that's being carried as the GPU goes stays where it was then, and can be put back" {
+  set_time_limit(12m)
+  tab = open_paused_at(880, 520)
+  press_mouse(tab, highest_spring)
+  move_mouse(tab, lower_rim)
+  tab.lose_gpu(missing_for: 5s)
+  move_mouse(tab, (450.0, 400.0))
+  wait_for_gpu(tab)
+  move_mouse(tab, (600.0, 330.0))
+  tab.pointer_up()
+  expect settled_moves(tab) == []
+  expect saved_world(tab).springs[0] == Spring { basin: 734, dye: :turquoise }
+  tab.press("z")
+  wait(2s)
+  expect saved_world(tab).springs[0] == Spring { basin: 14, dye: :turquoise }
+}
+
+test "no time passes while the GPU is lost, and none is made up afterward" {
+  set_time_limit(12m)
+  tab = open_paused_at(880, 520)
+  tab.press("p")
+  wait(1s)
+  expect released(tab) == 7712
+  tab.lose_gpu(missing_for: 30s)
+
+  // The clock starts again at the next frame, and a test has four of those a second.
+  always(
+    () => released(tab) == 7712,
+    () => {
+      wait_for_gpu(tab)
+      wait(250ms)
+    },
+  )
+  wait(1s)
+  expect released(tab) == 7744
+  wait(1s)
+  expect released(tab) == 7776
 }
 
 test "in a browser that has no WebGPU, Space carves nothing" {

@@ -5,7 +5,8 @@ import ./helpers/devices { Device, Pointer }
 import ./helpers/landmarks { lower_lip, lower_rim, middle_lip, middle_rim }
 import ./helpers/sights { open_paused }
 import ./helpers/tabs {
-  click_at, move_mouse, open_paused_at, press_mouse, saved_text, saved_world, settled_moves,
+  click_at, figures, move_mouse, open_paused_at, press_mouse, saved_text, saved_world,
+  settled_moves,
 }
 import ./world { World }
 
@@ -87,6 +88,24 @@ test "no pointer changes the hill from any panel, though it's held and then drag
   pointer.move_to((120.0, 40.0))
   pointer.lift()
   expect settled_moves(tab).size > 4 and has_first_springs(tab)
+}
+
+test "Look drags the view even from a panel" {
+  set_time_limit(12m)
+  tab = open_paused_at(880, 520)
+  tab.press_in(css("canvas"), "+")
+  tab.click("Look")
+  move_mouse(tab, (440.0, 300.0))
+  card = tab.texts(css(".pool"))
+  expect figures(tab, ".route")[0] == 14 and figures(tab, ".rim")[..2] == [27, 119]
+
+  // This begins on the totals.
+  press_mouse(tab, (100.0, 60.0))
+  move_mouse(tab, (200.0, 110.0))
+  tab.pointer_up()
+  move_mouse(tab, (540.0, 350.0))
+  expect tab.texts(css(".pool")) == card
+  expect settled_moves(tab) == [] and tab.is_disabled("Undo")
 }
 
 test "the card stays up while the mouse rests on it or clicks it" {

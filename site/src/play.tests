@@ -2,7 +2,7 @@
 import shading { vec2 }
 import test_tabs { css, wait }
 import ./helpers/sights { card_at, open_paused }
-import ./helpers/tabs { figures, released }
+import ./helpers/tabs { figures, open_paused_at, released, saved_world }
 import ./rules/census { Ledger, Sounding, Survey }
 import ./rules/drops { Dye }
 
@@ -25,6 +25,18 @@ test "the totals are the hill's, and go on adding up at either pace" {
   wait(5s)
   expect released(tab) == 7680 + 35 * 32
   expect figures(tab, ".totals")[..3].sum() == released(tab)
+}
+
+test "a pause ends fast forward, and play then goes on at the usual pace" {
+  set_time_limit(12m)
+  tab = open_paused_at(880, 520)
+  for (key, count) in [("f", 7872), ("p", 7872), ("p", 7904)] {
+    tab.press(key)
+    wait(1s)
+    expect released(tab) == count
+  }
+
+  for label in ["Pause", "Fast forward"] { expect tab.attribute(label, "aria-pressed") == "false" }
 }
 
 test "the card describes the lake under the pointer, and goes when it's over the sky" {
@@ -133,6 +145,20 @@ test "a new hill replaces this one only once that's confirmed" {
   sight.draw()
   expect released(sight.tab) == 7680
   expect figures(sight.tab, ".totals")[0] != Ledger(World(1).hill).in_pools
+}
+
+test "a new hill keeps the view, the tool, Streams and the pace" {
+  set_time_limit(12m)
+  tab = open_paused_at(880, 520)
+  tab.press_in(css("canvas"), "+")
+  for label in ["Raise", "Streams", "New hill", "Start anew"] { tab.click(label) }
+  wait(2s)
+  expect saved_world(tab).seed != 1 and released(tab) == 7680
+  for label in ["Raise", "Streams", "Pause"] {
+    expect tab.attribute(label, "aria-pressed") == "true"
+  }
+
+  expect not tab.is_disabled("Zoom out") and tab.is_disabled("Undo")
 }
 
 test "the view, the tools' buttons, the help and the window's size leave the hill as it is" {

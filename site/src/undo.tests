@@ -3,9 +3,12 @@ import json
 import shading { vec2 }
 import test_tabs { css, wait }
 import ./helpers/hills { spot_on }
-import ./helpers/landmarks { lake_outlet }
+import ./helpers/landmarks { lake_outlet, lower_lip, lower_rim, upper_rim }
 import ./helpers/sights { Sight, open_paused }
-import ./helpers/tabs { figures, released, saved_text, saved_world, settled_moves }
+import ./helpers/tabs {
+  figures, move_mouse, open_paused_at, press_mouse, released, saved_text, saved_world,
+  settled_moves,
+}
 import ./rules/drops { Dye }
 import ./rules/routes { route_on }
 import ./world { World }
@@ -195,4 +198,19 @@ test "a lake's drops come back from the sea, the totals add up, and play goes on
   sight.tab.click("Undo")
   wait(1s)
   expect released(sight.tab) == all + 32
+}
+
+test "choosing another tool cuts a press short, and it's taken back once it's let go" {
+  set_time_limit(12m)
+  tab = open_paused_at(880, 520)
+  press_mouse(tab, lower_rim)
+  wait(250ms)
+  tab.press("2")
+  wait(2s)
+  expect tab.is_disabled("Undo")
+  move_mouse(tab, upper_rim)
+  tab.pointer_up()
+  expect settled_moves(tab) == [(lower_lip, 24, 12)]
+  tab.press("z")
+  expect settled_moves(tab) == []
 }
