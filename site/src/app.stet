@@ -19,7 +19,7 @@ import ./saves
 import ./toolbar { Toolbar }
 import ./world { World }
 
-// No handler throws the hill away without asking. Even the first hill is grown unasked only when
+// No handler throws the hill away without asking. Even the first hill is made unasked only when
 // there's no save that can be opened, and no hill is brought back from anywhere but the save.
 claim before play.start_over(_) { dialog.confirm returned true }
 

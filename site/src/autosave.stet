@@ -5,22 +5,27 @@ import ./saves
 
 pub var is_visible = Window.is_visible()
 
-// A tool changes the hill only while it's held, so that's saved often, and as it's let go. An
-// undo is saved at once, since it leaves nothing to take back. While a tool is held that can come
-// and go, and mustn't put off the next save.
+live is_tool_held = play.hand.is_at_work()
+
+// This turns true at each undo, which uses up the one step. A held tool keeps it false, or a spring
+// that's carried in and out of its own basin would put off the next save again and again.
+live is_undo_spent = not @is_tool_held and not play.world.can_undo()
+
+// A restart saves at once: as the tab is shown, a tool is let go, the pace or the switch changes, a
+// new hill begins or a press is undone. A tool that's held is saved each second.
 task keep_saving {
   restart on @is_visible,
-    play.hand.is_at_work(),
+    @is_tool_held,
     play.pace,
     play.world.grows_crust,
     play.world.seed,
-    play.hand.is_at_work() or play.world.can_undo()
+    @is_undo_spent
 
-  if play.hand.is_at_work() { await sleep(1s) }
+  if @is_tool_held { await sleep(1s) }
   loop {
     // A tab that nobody has seen saves nothing, so it can't replace a damaged save unannounced.
     if @is_visible or saves.status == :failing { saves.save(play.world) }
-    await sleep(if play.hand.is_at_work() { 1s } else { 5s })
+    await sleep(if @is_tool_held { 1s } else { 5s })
   }
 }
 

@@ -6,15 +6,22 @@ import ./land { extent }
 
 pub const closest = 12.0
 
-// The window's size is in CSS pixels, as a pointer's position is.
-pub type Camera { pub readonly zoom: Zoom, pub readonly width: F64, pub readonly height: F64 }
+// The window's size is in CSS pixels, as a pointer's position is. It's a placeholder until the
+// first resize.
+pub type Camera {
+  pub readonly zoom: Zoom,
+  pub readonly width: F64 = 1.0,
+  pub readonly height: F64 = 1.0,
+  is_sized: Bool = false,
+}
 
-pub fn Camera.new() -> Camera { Camera { zoom: Zoom(), width: 1.0, height: 1.0 } }
+pub fn Camera.new() -> Camera { Camera { zoom: Zoom() } }
 
 pub fn Camera.resize(edit self, width: F64, height: F64) {
   // The whole hill would be tiny on an upright phone, so that starts closer.
-  if @width == 1.0 and height > width { @zoom = Zoom(min(1.2 * height / width, closest)) }
+  if not @is_sized and height > width { @zoom = Zoom(min(1.2 * height / width, closest)) }
   (@width, @height) = (max(width, 2.0), max(height, 2.0))
+  @is_sized = true
 }
 
 pub fn Camera.follow(edit self, motion: Motion) {

@@ -12,6 +12,12 @@ test "a wide window starts with the whole hill in its middle, unstretched" {
 
 test "an upright phone starts closer" { expect sized(390.0, 800.0).in_view().size.x < extent.x / 2 }
 
+test "a phone that's turned upright later keeps its zoom" {
+  var camera = sized(800.0, 390.0)
+  camera.resize(390.0, 800.0)
+  expect camera.zoom.scale == 1.0
+}
+
 test "zooming keeps the same point under the pointer" {
   var camera = sized(880.0, 520.0)
   before = camera.point_under(300.0, 200.0)

@@ -1,4 +1,4 @@
-// The smooth slope that the terraces grow on.
+// The smooth slope that the terraces are laid on.
 import random { Rng }
 import shading { Vec2, abs, cos, mix, noise, sin, vec2 }
 import ./bowl { Bowl }

@@ -3,7 +3,7 @@ import json { Json }
 import random
 import shading { Vec2, vec2 }
 import ./crust { Crust }
-import ./growth
+import ./layout
 import ./press { Press }
 import ./rules/counts { too_many }
 import ./rules/drops { Dye }
@@ -62,11 +62,11 @@ pub type World {
 
 pub fn World.new(seed: Int) -> World {
   var rng = random.new(seed)
-  (layout, stone) = growth.lay_out(edit rng)
+  (terraces, stone) = layout.lay_out(edit rng)
   springs =
-    first_springs.map(((x, y, dye)) => Spring { basin: layout.nearest_basin(vec2(x, y)), dye })
-  crust = Crust(layout.lips.size)
-  var world = World { seed, terraces: layout, hill: Hill(stone), springs, crust }
+    first_springs.map(((x, y, dye)) => Spring { basin: terraces.nearest_basin(vec2(x, y)), dye })
+  crust = Crust(terraces.lips.size)
+  var world = World { seed, terraces, hill: Hill(stone), springs, crust }
 
   // The springs gush through their head start, and then the rush has time to die down.
   for _ in 0..head_start { world.tick(ticks_per_drop: 1) }
@@ -75,7 +75,7 @@ pub fn World.new(seed: Int) -> World {
   world
 }
 
-// The layout is grown again from the seed, so a change to how it grows would spoil every save.
+// The hill is laid out again from the seed, so a change to layout.stet would spoil every save.
 pub data SavedWorld {
   seed: Int,
   hill: Snapshot,
@@ -112,15 +112,15 @@ pub fn World.restore(saved: SavedWorld) -> World? {
 
   SavedWorld { seed, springs, first_rises, grows_crust, is_edited, .. } = saved
   var rng = random.new(seed)
-  (layout, stone) = growth.lay_out(edit rng)
-  if not have_own_basins(springs, layout.bowls.size) { return none }
-  if first_rises.size != layout.lips.size { return none }
+  (terraces, stone) = layout.lay_out(edit rng)
+  if not have_own_basins(springs, terraces.bowls.size) { return none }
+  if first_rises.size != terraces.lips.size { return none }
   if not first_rises.all(rise => 1 <= rise <= tallest_rim) { return none }
   World {
     seed,
     hill: try Hill.restore(stone, saved.hill),
-    crust: try Crust.restore(layout.lips.size, saved.drops_until_layer),
-    terraces: layout,
+    crust: try Crust.restore(terraces.lips.size, saved.drops_until_layer),
+    terraces,
     springs,
     first_rises,
     grows_crust,

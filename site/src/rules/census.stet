@@ -1,5 +1,5 @@
 // The figures that the page shows. Each is counted afresh, and none is worked out from the others.
-import ./counts
+import ./counts { add_up }
 import ./currents { amount }
 import ./drops { Drops, Dye }
 import ./hill { Hill }
@@ -73,5 +73,3 @@ pub fn Sounding.new(hill: Hill, basin: Size) -> Sounding {
   )
   Sounding { basins: pool.basins, water, outlet, room: max(room else 0, 0) }
 }
-
-fn add_up(drops: [Int]) -> Int { counts.checked_sum(drops) else counts.too_many() }

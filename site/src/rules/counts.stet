@@ -4,6 +4,8 @@ must only panic explicitly
 
 pub fn too_many() -> never { panic("there are too many drops or ticks to count") }
 
+pub fn add_up(counts: [Int]) -> Int { checked_sum(counts) else too_many() }
+
 pub fn checked_sum(counts: [Int]) -> Int? {
   claim if result is some(sum) { sum == counts.sum() }
 

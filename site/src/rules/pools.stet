@@ -3,7 +3,7 @@
 //
 // Pools are worked out from the water whenever they're needed, and hold none of their own. So lakes
 // join and part just as the water rises and falls, and there's no record of them to go stale.
-import ./counts { too_many }
+import ./counts { add_up }
 import ./drops { Drops, Dye }
 import ./stone { Stone }
 
@@ -64,8 +64,7 @@ pub fn Pool.drops_in(self, water: [Drops]) -> Drops {
 
   var drops = Drops {}
   for dye in Dye.all {
-    sum = counts.checked_sum(@basins.map(basin => Int(water[basin].count(dye))))
-    drops.add(dye, amount: sum else too_many())
+    drops.add(dye, amount: add_up(@basins.map(basin => Int(water[basin].count(dye)))))
   }
 
   drops

@@ -3,7 +3,7 @@
 // The water creeps out from that basin, always over the lowest lip around all that it has reached.
 // Each lip that it spills over is lower than the last. So if it has to rise as high as an earlier
 // spillway to get any further, that one is drowned, and the pools on its two sides are one lake.
-import ./counts { too_many }
+import ./counts { add_up, too_many }
 import ./drops { Drops }
 import ./pools
 import ./shore { Gap, Shore, leads_out, leads_out_first }
@@ -136,8 +136,6 @@ fn Stage.room(self, relief: Relief) -> Int {
   brim = relief.stone.heights[@spillway]
   add_up(@basins.map(basin => brim.checked_sub(relief.levels[basin]) else too_many()))
 }
-
-fn add_up(drops: [Int]) -> Int { counts.checked_sum(drops) else too_many() }
 
 // ## What's claimed of a route
 

@@ -9,7 +9,7 @@ test "any new hill is well laid out" (seed: Seed) {
 }
 
 // A save has only the seed of its layout. If this fails, the hills that people have saved are lost.
-test "a seed grows the hill that it always has" {
+test "a seed lays out the hill that it always has" {
   (seed, known) = each(
     (1, (639049, 660199748, 32044)),
     (2, (641406, 689658330, 32403)),

@@ -1,5 +1,6 @@
-// Lays out a hillside. Bowls grow from the summit down like fish scales, each in the highest cleft
-// that the earlier ones have left. Wherever one comes out from under another, they share a lip.
+// Lays out a hillside. Bowls are added from the summit down like fish scales, each in the highest
+// cleft that the earlier ones have left. Wherever one comes out from under another, they share a
+// lip.
 import random { Rng }
 import shading { Vec2, clamp, vec2 }
 import ./bowl { Bowl }
@@ -18,17 +19,17 @@ const column_count = extent.x.to_int_clamped() * columns_per_unit
 // A lip is at least this many columns wide.
 const narrowest_lip = 4
 
-// The lower edge of what has grown so far, in one thin column of the picture. It has a `bowl` if
+// The lower edge of the bowls so far, in one thin column of the picture. It has a `bowl` if
 // that one's rim shows there.
 data Edge { y: F32, descent: F32, bowl: Size? }
 
 pub fn lay_out(edit rng: Rng) -> (Terraces, Stone) {
   claim result.0.shows(result.1) and result.1.floors.size == 1000
 
-  // About one hillside in seven has a bowl with no way down, and is grown again.
-  var terraces = grow_hillside(edit rng)
+  // About one hillside in seven has a bowl with no way down, and is laid out again.
+  var terraces = lay_bowls(edit rng)
   while Set.of(terraces.lips.map(lip => lip.upper)).size < basin_count {
-    terraces = grow_hillside(edit rng)
+    terraces = lay_bowls(edit rng)
   }
 
   var stone = Stone(floors_of(terraces))
@@ -37,7 +38,7 @@ pub fn lay_out(edit rng: Rng) -> (Terraces, Stone) {
   (terraces, stone)
 }
 
-fn grow_hillside(edit rng: Rng) -> Terraces {
+fn lay_bowls(edit rng: Rng) -> Terraces {
   claim result.bowls.size == basin_count and result.spans.size == result.lips.size
 
   land = Land { offset: F32(rng.below(500)) }
