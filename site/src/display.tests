@@ -6,7 +6,8 @@ import ./helpers/sights { open_paused }
 import ./helpers/tabs {
   click_at, move_mouse, open_paused_at, press_mouse, released, saved_world, settled_moves,
 }
-import ./world { Spring, World }
+import ./springs { Spring }
+import ./world { World }
 
 with test_tabs
 

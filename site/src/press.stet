@@ -3,7 +3,7 @@ import ./rules/drops { Drops }
 import ./rules/hill { Hill }
 import ./rules/pools { Pool }
 import ./rules/stone { Stone }
-import ./world { Spring }
+import ./springs { Spring }
 
 must only panic explicitly
 

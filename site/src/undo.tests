@@ -11,6 +11,7 @@ import ./helpers/tabs {
 }
 import ./rules/drops { Dye }
 import ./rules/routes { route_on }
+import ./springs { mouth_height }
 import ./world { World }
 
 with test_tabs
@@ -27,7 +28,7 @@ fn height_of(sight: Sight, lip: Size) -> Int {
 }
 
 fn spillway_count(sight: Sight) -> Int {
-  sight.point_at(World(1).mouth(0) + vec2(0, 0.42))
+  sight.point_at(World(1).mouth(0) + vec2(0, mouth_height))
   figures(sight.tab, ".route")[0]
 }
 

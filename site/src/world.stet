@@ -1,7 +1,7 @@
 // A hill and its springs, with a place in the picture for each of their parts.
 import json { Json }
 import random
-import shading { Vec2, vec2 }
+import shading { Vec2 }
 import ./crust { Crust }
 import ./layout
 import ./press { Press }
@@ -10,6 +10,7 @@ import ./rules/drops { Dye }
 import ./rules/hill { Hill }
 import ./rules/snapshot { Snapshot }
 import ./rules/stone { tallest_rim }
+import ./springs { Spring, first_springs, have_own_basins, nearest_in_reach }
 import ./terraces { Terraces }
 
 must only panic explicitly
@@ -18,23 +19,6 @@ pub const ticks_per_second = 20
 
 // Each spring has released this many drops before anyone looks, so that the hill isn't bare.
 const head_start = 900
-
-// The pointer can take a spring from this far away.
-const spring_reach: F32 = 0.7
-
-pub data Spring { basin: Size, dye: Dye }
-
-// Where the springs begin, in the picture's units.
-const first_springs: List<(F32, F32, Dye)> = [
-  (44, 6, :turquoise),
-  (33, 10, :rose),
-  (56, 11, :gold),
-  (23, 19, :indigo),
-  (66, 20, :rose),
-  (40, 25, :gold),
-  (53, 25, :indigo),
-  (17, 26, :turquoise),
-]
 
 // `first_rises` are the lips' rises when it was first seen, and the picture shows how far each has
 // moved since. `is_edited` is whether anyone has carved it or changed a spring. `is_restored` is
@@ -63,9 +47,7 @@ pub type World {
 pub fn World.new(seed: Int) -> World {
   var rng = random.new(seed)
   (terraces, stone) = layout.lay_out(edit rng)
-  springs =
-    first_springs.map(((x, y, dye)) => Spring { basin: terraces.nearest_basin(vec2(x, y)), dye })
-  crust = Crust(terraces.lips.size)
+  (springs, crust) = (first_springs(terraces), Crust(terraces.lips.size))
   var world = World { seed, terraces, hill: Hill(stone), springs, crust }
 
   // The springs gush through their head start, and then the rush has time to die down.
@@ -129,17 +111,6 @@ pub fn World.restore(saved: SavedWorld) -> World? {
   }
 }
 
-// Whether all the springs are there, and each has a real basin to itself.
-fn have_own_basins(springs: [Spring], basin_count: Size) -> Bool {
-  if springs.size != first_springs.size { return false }
-  for at, spring in springs {
-    if spring.basin >= basin_count { return false }
-    if springs[..at].any(earlier => earlier.basin == spring.basin) { return false }
-  }
-
-  true
-}
-
 pub fn World.tick(edit self, ticks_per_drop: Int = 5) {
   require ticks_per_drop > 0
   claim terminates
@@ -187,40 +158,13 @@ pub fn World.carve(edit self, lip: Size, change: Int) {
   }
 }
 
-// Where a spring is in the picture.
 pub fn World.mouth(self, spring: Size) -> Vec2 {
   require spring < @springs.size
 
-  @terraces.bowls[@springs[spring].basin].heart() - vec2(0, 0.42)
+  @springs[spring].mouth(@terraces)
 }
 
-// How far a point is from the middle of a spring's cone.
-fn World.distance_to(self, spring: Size, point: Vec2) -> F32 {
-  require spring < @springs.size
-
-  (@mouth(spring) + vec2(0, 0.1) - point).length()
-}
-
-pub fn World.spring_at(self, point: Vec2) -> Size? {
-  claim if result is some(spring) { spring < @springs.size }
-
-  // No spring that's within reach is passed over for a farther one, or for none.
-  claim every other in 0..@springs.size {
-    if @distance_to(other, point) < spring_reach {
-      result is some(spring) and @distance_to(spring, point) <= @distance_to(other, point)
-    }
-  }
-
-  var best: Size? = none, least = spring_reach
-  for spring in 0..@springs.size {
-    invariant least == (if best is some(found) { @distance_to(found, point) } else { spring_reach })
-
-    distance = @distance_to(spring, point)
-    if distance < least { (best, least) = (spring, distance) }
-  }
-
-  best
-}
+pub fn World.spring_at(self, point: Vec2) -> Size? { nearest_in_reach(@springs, point, @terraces) }
 
 // Moves a spring to the basin that's nearest to a point, unless that one has a spring already.
 pub fn World.move_spring(edit self, spring: Size, point: Vec2) {

@@ -4,6 +4,7 @@ import test_tabs
 import ../helpers/sights { open_close_to, open_paused, pure_dye }
 import ../rules/census
 import ../rules/drops { Dye }
+import ../springs { mouth_height }
 import ../world { World }
 import ./droplets { Droplet }
 
@@ -185,7 +186,7 @@ test "a spring that's carried to a dry basin and tapped sends its new color down
   sight.drag(scene.mouth(2), heart)
   sight.tap(heart)
   sight.draw_unmarked()
-  expect sight.shade_at(heart - vec2(0, 0.42)).dye() == Dye.rose
+  expect sight.shade_at(heart - vec2(0, mouth_height)).dye() == Dye.rose
     and sight.shade_at(cone).brightness() > 100
 
   outlet = census.Sounding(scene.hill, basin).outlet else panic("each basin has an outlet")

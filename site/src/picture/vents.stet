@@ -1,5 +1,6 @@
 // A spring is a dark cone with a bright mouth, under a wisp of steam.
 import shading { Quad, Rgb, Rgba, Vec2, abs, noise, saturate, smoothstep, srgb, vec2, white }
+import ../springs { mouth_height }
 import ./paint { inside }
 
 const dark_rock = srgb(0x231d3c)
@@ -12,9 +13,12 @@ pub fn Vent.quad(self) -> Quad { Quad.rectangle(@position - vec2(0, 1.6), vec2(3
 // The color is premultiplied.
 pub fn Vent.color_at(self, point: Vec2, pixel_size: F32, time: F32) -> Rgba {
   offset = point - @position
-  mouth = ((offset + vec2(0, 0.42)) * vec2(1, 1.9)).length()
+  mouth = ((offset + vec2(0, mouth_height)) * vec2(1, 1.9)).length()
   base = (offset * vec2(1, 2.6)).length() - 0.57
-  flank = max(abs(offset.x) - 0.29 - 1.6 * (offset.y + 0.42).powi(2), abs(offset.y + 0.21) - 0.21)
+  flank = max(
+    abs(offset.x) - 0.29 - 1.6 * (offset.y + mouth_height).powi(2),
+    abs(offset.y + mouth_height / 2) - mouth_height / 2,
+  )
   rock = dark_rock.mix(
     lit_rock.mix(@color, 0.25),
     saturate(0.1 - offset.x * 1.3 + 0.4 * noise(offset * vec2(16, 3))),
