@@ -8,7 +8,8 @@ import ./helpers/sights { open_paused }
 import ./helpers/tabs { open_paused_at }
 import ./rules/drops { Drops, Dye }
 import ./rules/routes { route_on }
-import ./world { SavedWorld, World }
+import ./save_format { SavedWorld }
+import ./world { World }
 
 with test_tabs
 

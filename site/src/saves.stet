@@ -1,8 +1,9 @@
 // The one hill that the browser keeps, and whether this tab is keeping it.
 import json
 import storage
+import ./save_format { SavedWorld }
 import ./turns { Turn }
-import ./world { SavedWorld, World }
+import ./world { World }
 
 const hill_key = "hill"
 const turn_key = "turn"

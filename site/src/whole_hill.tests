@@ -9,7 +9,8 @@ import ./rules/census { Ledger, Sounding, Survey }
 import ./rules/hill { Hill }
 import ./rules/model
 import ./rules/routes { follow_a_drop, route_on }
-import ./world { SavedWorld, World }
+import ./save_format { SavedWorld }
+import ./world { World }
 
 const places: List<Place> = [:spring, :running_spillway, :any_rim, :in_or_around_picture]
 

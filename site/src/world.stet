@@ -1,5 +1,4 @@
 // A hill and its springs, with a place in the picture for each of their parts.
-import json { Json }
 import random
 import shading { Vec2 }
 import ./crust { Crust }
@@ -8,9 +7,8 @@ import ./press { Press }
 import ./rules/counts { too_many }
 import ./rules/drops { Dye }
 import ./rules/hill { Hill }
-import ./rules/snapshot { Snapshot }
-import ./rules/stone { tallest_rim }
-import ./springs { Spring, first_springs, have_own_basins, nearest_in_reach }
+import ./save_format { SavedWorld }
+import ./springs { Spring, first_springs, nearest_in_reach }
 import ./terraces { Terraces }
 
 must only panic explicitly
@@ -57,19 +55,6 @@ pub fn World.new(seed: Int) -> World {
   world
 }
 
-// The hill is laid out again from the seed, so a change to layout.stet would spoil every save.
-pub data SavedWorld {
-  seed: Int,
-  hill: Snapshot,
-  springs: List<Spring>,
-  first_rises: List<Int>,
-  grows_crust: Bool,
-  is_edited: Bool,
-  drops_until_layer: List<Int>,
-}
-
-pub SavedWorld is Json { is_saved = true }
-
 pub fn World.to_saved(self) -> SavedWorld {
   SavedWorld {
     seed: @seed,
@@ -95,9 +80,7 @@ pub fn World.restore(saved: SavedWorld) -> World? {
   SavedWorld { seed, springs, first_rises, grows_crust, is_edited, .. } = saved
   var rng = random.new(seed)
   (terraces, stone) = layout.lay_out(edit rng)
-  if not have_own_basins(springs, terraces.bowls.size) { return none }
-  if first_rises.size != terraces.lips.size { return none }
-  if not first_rises.all(rise => 1 <= rise <= tallest_rim) { return none }
+  if not saved.fits(terraces) { return none }
   World {
     seed,
     hill: try Hill.restore(stone, saved.hill),

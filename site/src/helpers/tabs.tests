@@ -1,7 +1,8 @@
 // Opens the page, works its mouse, and reads its figures and its save.
 import json
 import test_tabs { BrowserTab, css, open_blank_tab, wait }
-import ../world { SavedWorld, World }
+import ../save_format { SavedWorld }
+import ../world { World }
 import ./hills { moved_lips }
 import ./landmarks { Spot }
 
