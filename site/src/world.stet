@@ -3,13 +3,13 @@ import random
 import shading { Vec2 }
 import ./crust { Crust }
 import ./layout
-import ./press { Press }
 import ./rules/counts { too_many }
 import ./rules/drops { Dye }
 import ./rules/hill { Hill }
 import ./save_format { SavedWorld }
 import ./springs { Spring, first_springs, nearest_in_reach }
 import ./terraces { Terraces }
+import ./undo { UndoLog }
 
 must only panic explicitly
 
@@ -20,8 +20,7 @@ const head_start = 900
 
 // `first_rises` are the lips' rises when it was first seen, and the picture shows how far each has
 // moved since. `is_edited` is whether anyone has carved it or changed a spring. `is_restored` is
-// whether it came from a save. `press` is the latest, which may yet change nothing, and
-// `earlier_press` is the last one before it that changed something. Neither is saved.
+// whether it came from a save. The `undo_log` isn't saved.
 pub type World {
   pub readonly seed: Int,
   pub readonly terraces: Terraces,
@@ -32,15 +31,13 @@ pub type World {
   pub readonly is_edited: Bool = false,
   pub readonly is_restored: Bool = false,
   crust: Crust,
-  press: Press? = none,
-  earlier_press: Press? = none,
+  undo_log: UndoLog = UndoLog(),
 }
   // The picture has just the basins and lips that the water goes by.
   claim @terraces.shows(@hill.stone)
   claim every spring in @springs { spring.basin < @hill.water.size }
   claim @crust.drops_until_layer.size == @hill.stone.lips.size
-  claim if @press is some(kept) { kept.fits(@hill) and kept.springs.size == @springs.size }
-  claim if @earlier_press is some(kept) { kept.fits(@hill) and kept.springs.size == @springs.size }
+  claim @undo_log.fits(@hill, @springs.size)
 
 pub fn World.new(seed: Int) -> World {
   var rng = random.new(seed)
@@ -103,7 +100,7 @@ pub fn World.tick(edit self, ticks_per_drop: Int = 5) {
   claim before Hill.release(_, basin, dye) { (old @springs).has(Spring { basin, dye }) }
   claim @hill.ticks == old @hill.ticks + 1
   claim @springs == old @springs and @grows_crust == old @grows_crust
-  claim @is_edited == old @is_edited and @keeps_presses(old self)
+  claim @is_edited == old @is_edited and identical(@undo_log, old @undo_log)
   claim @grows_crust or identical(@hill.stone, old @hill.stone)
   claim crust.is_weathered(old @hill.stone, @hill.stone, @hill.just_crossed())
 
@@ -124,21 +121,16 @@ pub fn World.carve(edit self, lip: Size, change: Int) {
   }
 
   // The press is answerable for the lip just if this stroke moves it, or an earlier one did.
-  claim identical(@earlier_press, old @earlier_press) and (@press is none) == (old @press is none)
-  claim if old @press is some(was) and @press is some(now) {
-    identical(now, Press { ..was, moved: now.moved }) and every other: Size {
-      now.moved.has(other)
-        == (was.moved.has(other)
-          or (other == lip and @hill.stone.heights[lip] != old @hill.stone.heights[lip]))
-    }
-  }
+  claim @undo_log.has_noted(
+    old @undo_log,
+    lip,
+    @hill.stone.heights[lip] != old @hill.stone.heights[lip],
+  )
 
   rise = @hill.stone.rise(lip)
   @hill.carve(lip, change)
   @is_edited = true
-  if edit @press is some(held) and @hill.stone.rise(lip) != rise and not held.moved.has(lip) {
-    held.moved.push(lip)
-  }
+  if @hill.stone.rise(lip) != rise { @undo_log.note_move(lip) }
 }
 
 pub fn World.mouth(self, spring: Size) -> Vec2 {
@@ -173,7 +165,7 @@ pub fn World.change_dye(edit self, spring: Size) {
 
 spec fn World.differs_only_in(self, spring: Size, before: World) -> Bool {
   identical(@hill, before.hill)
-    and @keeps_presses(before)
+    and identical(@undo_log, before.undo_log)
     and @springs.size == before.springs.size
     and every other in 0..@springs.size {
       other == spring or @springs[other] == before.springs[other]
@@ -184,41 +176,21 @@ spec fn World.differs_only_in(self, spring: Size, before: World) -> Bool {
 
 // All that's carved or done to a spring from now until the next call is one press.
 pub fn World.begin_press(edit self) {
-  claim identical(self, World { ..old self, press: @press, earlier_press: @earlier_press })
-  claim identical(@press, some(Press { stone: @hill.stone, water: @hill.water, springs: @springs }))
+  claim identical(self, World { ..old self, undo_log: @undo_log })
+  claim @undo_log.begins_at(@hill, @springs)
 
   // Until it changes something, there's just the same press to take back.
-  claim identical(@last_change(), (old self).last_change())
+  claim identical(@undo_log.step(@springs), (old @undo_log).step(@springs))
 
-  @earlier_press = @last_change()
-  @press = Press { stone: @hill.stone, water: @hill.water, springs: @springs }
+  @undo_log.begin_press(@hill, @springs)
 }
 
-// The last press that changed a rim or a spring, unless it has been taken back.
-fn World.last_change(self) -> read Press? {
-  claim identical(
-    result,
-    if @press is some(latest)
-        and (latest.moved.size > 0 or any i, spring in @springs { latest.springs[i] != spring }) {
-      @press
-    } else {
-      @earlier_press
-    },
-  )
-
-  if @press is some(latest) and (not latest.moved.is_empty() or latest.springs != @springs) {
-    @press
-  } else {
-    @earlier_press
-  }
-}
-
-pub fn World.can_undo(self) -> Bool { @last_change() is not none }
+pub fn World.can_undo(self) -> Bool { @undo_log.step(@springs) is not none }
 
 pub fn World.undo(edit self) {
   claim never panics except [too_many]
   claim not @can_undo()
-  claim match (old self).last_change() {
+  claim match (old @undo_log).step(old @springs) {
     none => identical(self, old self)
     some(last) => @springs == last.springs
       and last.has_lips_back(old @hill.stone, @hill.stone)
@@ -229,13 +201,9 @@ pub fn World.undo(edit self) {
   claim @hill.is_only_refilled_from(old @hill)
   claim identical(@crust, old @crust) and @grows_crust == old @grows_crust
 
-  undone = (copy @last_change()) else return
-  (@press, @earlier_press) = (none, none)
+  undone = (copy @undo_log.step(@springs)) else return
+  @undo_log = UndoLog()
   @springs = undone.springs
   undone.restore_lips(edit @hill)
   undone.refill_pools(edit @hill)
-}
-
-spec fn World.keeps_presses(self, before: World) -> Bool {
-  identical(@press, before.press) and identical(@earlier_press, before.earlier_press)
 }
