@@ -33,7 +33,7 @@ claim never uses World.restore except [saves.load]
 claim never uses Hand.press except [Controls.press]
 
 claim before Controls.press(_, event, _, is_on_panel) {
-  any panels.cover(x, y, time_stamp) returned covers {
+  any panels.block_press(x, y, time_stamp) returned covers {
     identical((x, y, time_stamp), (event.x, event.y, event.time_stamp)) and covers == is_on_panel
   }
 }
@@ -115,7 +115,7 @@ fn buttons_of(event: PointerEvent) -> Buttons {
 view Page() {
   live scale = play.camera.zoom.scale
 
-  <main class="dark" on.mount={panels.watch_for_closing()} on.keydown={commands.press_key(event)}>
+  <main class="dark" on.mount={panels.watch_clicks()} on.keydown={commands.press_key(event)}>
     <canvas
       role="img"
       aria-label="A hillside of stone basins, down which colored water spills."

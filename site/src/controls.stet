@@ -11,12 +11,15 @@ pub type Buttons = all_up | main | others
 
 // `spot` is where the hand is in the window. `presser` is the pointer whose main button works it,
 // and `pressed_at` is the time stamp of its latest press. `drawn_since` is when the hill's picture
-// appeared, on the same clock, and is none while there's no picture.
+// appeared, on the same clock, and is none while there's no picture. `can_press` is what
+// `foresee_press` last found, and the preview goes by it.
 pub type Controls {
   pub readonly camera: Camera,
   pub readonly hand: Hand,
+  pub readonly can_press: Bool = false,
   pointers: gestures.Pointers,
-  pub readonly spot: (F64, F64)? = none,
+  holds_other_button: Bool = false,
+  spot: (F64, F64)? = none,
   presser: Int? = none,
   pressed_at: F64 = 0.0,
   drawn_since: F64? = none,
@@ -29,7 +32,7 @@ pub fn Controls.new() -> Controls {
   Controls { camera: Camera(), hand: Hand(), pointers: gestures.Pointers() }
 }
 
-pub fn Controls.is_drawn(self) -> Bool { @drawn_since is not none }
+fn Controls.is_drawn(self) -> Bool { @drawn_since is not none }
 pub fn Controls.is_pressed(self) -> Bool { @pointers.count() > 0 }
 
 pub fn Controls.show_picture(edit self, time_stamp: F64) {
@@ -41,7 +44,7 @@ pub fn Controls.lose_picture(edit self, world: World) {
   claim not @is_drawn()
 
   @hand.let_go(world)
-  (@drawn_since, @pointers) = (none, gestures.Pointers())
+  (@drawn_since, @can_press, @pointers) = (none, false, gestures.Pointers())
 }
 
 // Forgets every rim and spring, since the hill is about to be replaced.
@@ -91,6 +94,20 @@ pub fn Controls.pass_time(edit self, seconds: F64, edit world: World) {
   @hand.pass_time(seconds, edit world)
 }
 
+// The one test of whether a press gets to the hill, be it a real press or the preview's.
+fn Controls.reaches_hill(self, time_stamp: F64, is_on_panel: Bool) -> Bool {
+  not is_on_panel and @drawn_since is some(since) and since <= time_stamp
+}
+
+// Finds whether a press that was made `now`, where the hand is, would reach its rim. A browser
+// sends no press at all while another of the mouse's buttons is down.
+pub fn Controls.foresee_press(edit self, now: F64, is_on_panel: fn(F64, F64) -> Bool) {
+  @can_press = not @holds_other_button
+    and @hand.lip is not none
+    and @spot is some((x, y))
+    and @reaches_hill(now, is_on_panel(x, y))
+}
+
 // A second finger, or any button but the main one, moves the view whatever the tool is.
 pub fn Controls.press(
   edit self,
@@ -111,12 +128,11 @@ pub fn Controls.press(
   // Whatever the hand goes on to change can be taken back.
   claim before Hand.press(_, _, _) { World.begin_press called }
 
-  is_unseen = not (@drawn_since is some(since) and since <= event.time_stamp)
   @pointers.press(event)
   @presser = if event.button == 0 and @pointers.count() == 1 { event.id } else { none }
   if @presser is none {
     @hand.start_panning()
-  } else if (is_on_panel or is_unseen) and @hand.tool != :look {
+  } else if not @reaches_hill(event.time_stamp, is_on_panel) and @hand.tool != :look {
     @hand.let_go(world)
   } else {
     (@spot, @pressed_at) = ((event.x, event.y), event.time_stamp)
@@ -136,6 +152,7 @@ pub fn Controls.move(edit self, event: PointerEvent, buttons: Buttons, edit worl
 
   // While another button is down, a browser reports the main one's release as a move.
   if @presser == event.id and buttons != :main { @lift(event, edit world) }
+  @holds_other_button = buttons == :others
   if @pointers.count() > 0 {
     motion = @pointers.move(event) else return
     if @hand.grip == :panning { @move_view(motion, world) }
@@ -152,6 +169,7 @@ pub fn Controls.lift(edit self, event: PointerEvent, edit world: World) {
   // Letting go changes a spring only within half a second of pressing it.
   claim event.time_stamp - @pressed_at <= 500.0 or world.springs == old world.springs
 
+  @holds_other_button = false
   was_tap = @pointers.lift(event) and event.time_stamp - @pressed_at <= longest_tap_ms
   if @presser == event.id or @pointers.count() == 0 {
     @hand.lift(was_tap, edit world)

@@ -3,7 +3,7 @@ import random
 import shading { Vec2, vec2 }
 import ./hand { Tool }
 import ./helpers/hills { moved_lips }
-import ./helpers/landmarks { highest_spring }
+import ./helpers/landmarks { highest_spring, lower_rim }
 import ./outlook { Outlook }
 
 type Across = Int where 0 <= it < 880
@@ -131,5 +131,20 @@ test "whichever buttons go down and up, the hill changes only under the main one
     controls.pass_time(0.25, edit scene)
     expect left or not controls.hand.is_at_work()
     expect left or had_left or (scene.hill.stone.heights == heights and scene.springs == springs)
+  }
+}
+
+test "a press takes hold of a rim just when that was foreseen" {
+  // The last is in the sky.
+  (x, y) = each(lower_rim, highest_spring, (800.0, 30.0))
+  var scene = World(1)
+  for (is_drawn, is_on_panel) in [(true, false), (true, true), (false, false), (false, true)] {
+    var controls = in_a_window(scene)
+    if not is_drawn { controls.lose_picture(scene) }
+    controls.move(PointerEvent { x, y }, :all_up, edit scene)
+    controls.foresee_press(0.0, (_, _) => is_on_panel)
+    foreseen = copy controls.can_press
+    controls.press(PointerEvent { x, y }, edit scene, is_on_panel: is_on_panel)
+    expect foreseen == (controls.hand.grip == :poised)
   }
 }

@@ -28,15 +28,10 @@ pub live can_undo = @controls.can_undo(@world)
 pub live sounding = @hand.sound(@world)
 pub live outlook = Outlook(@world, @hand, @shows_streams, @can_press)
 
+live can_press = @controls.can_press
 live courses = Courses(@outlook)
 var looks = Looks(@world)
 var controls = Controls()
-
-// Whether a press would reach a rim. That takes a picture, and a pointer that's not on a panel.
-var can_press = false
-
-// The main button can't begin a press until the mouse's others are up.
-var holds_other_button = false
 
 // The part of a tick that has passed since the last whole one.
 var unspent = 0.0
@@ -69,9 +64,7 @@ pub fn pass_time(seconds: F64) {
   @looks.follow(@world, F32(seconds))
   @looks.aim_at(@hand.lip)
   @looks.ringed = @sounding?.outlet
-
-  // A panel can appear under a pointer that's still.
-  update_can_press()
+  foresee_press()
   @looks.show_routes(@courses, @world.terraces)
 }
 
@@ -81,10 +74,7 @@ pub fn draw(canvas: HTMLCanvasElement) {
   @controls.show_picture(window.performance.now())
 }
 
-pub fn lose_picture() {
-  @controls.lose_picture(@world)
-  update_can_press()
-}
+pub fn lose_picture() { @controls.lose_picture(@world) }
 
 // ## The view and the pointer
 
@@ -103,27 +93,22 @@ pub fn undo() { @controls.undo(edit @world) }
 pub fn turn_wheel(event: PointerEvent) { @controls.turn_wheel(event, @world) }
 
 pub fn press(event: PointerEvent) {
-  @controls.press(event, edit @world, is_on_panel: panels.cover(event.x, event.y, event.time_stamp))
+  is_on_panel = panels.block_press(event.x, event.y, event.time_stamp)
+  @controls.press(event, edit @world, is_on_panel: is_on_panel)
 }
 
 pub fn move(event: PointerEvent, buttons: Buttons) {
   @controls.move(event, buttons, edit @world)
-  @holds_other_button = buttons == :others
-  update_can_press()
+  foresee_press()
 }
 
-pub fn lift(event: PointerEvent) {
-  @controls.lift(event, edit @world)
-  @holds_other_button = false
-}
-
+pub fn lift(event: PointerEvent) { @controls.lift(event, edit @world) }
 pub fn cancel(event: PointerEvent) { @controls.cancel(event) }
 pub fn leave(event: PointerEvent) { @controls.leave(event) }
 
-fn update_can_press() {
-  @can_press = @controls.is_drawn()
-    and not @holds_other_button
-    and @hand.lip is not none
-    and @controls.spot is some((x, y))
-    and not panels.cover(x, y, window.performance.now())
+// Only the browser knows where the panels are, so no live value can follow them. They're looked for
+// after each move, and in each frame, since one can appear under a pointer that's still.
+fn foresee_press() {
+  now = window.performance.now()
+  @controls.foresee_press(now, (x, y) => panels.block_press(x, y, now))
 }
