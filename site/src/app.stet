@@ -1,14 +1,14 @@
 // The page: a canvas that's drawn on each frame, and the controls that lie over it.
 import browser
-import gpu
 import extra/zoomable/buttons
 import widgets/dialog
 import widgets/tooltips
-import ./autosave
+import ./autosave  // Nothing calls it, but its tasks start with the page.
 import ./camera
 import ./commands
 import ./controls { Buttons, Controls }
 import ./crosshair { Crosshair }
+import ./display { GpuNotice }
 import ./hand { Hand }
 import ./help { Help }
 import ./panels
@@ -51,61 +51,6 @@ claim never uses Hill.refill except [Controls.undo]
 // Only the function that gives way to a newer tab stores a hill.
 claim never uses Storage.set except [saves.write, saves.store_turn]
 
-// A GPU is `missing` only if the page has never had one.
-type GpuState = starting | running | missing | lost
-
-var screen: HTMLCanvasElement? = none
-var gpu_state = GpuState.starting
-live can_draw = @gpu_state == :running and autosave.is_visible
-
-// A browser may take its GPU away, as after a long sleep, and then have none for a while.
-task find_gpu {
-  loop {
-    if await gpu.start() {
-      @gpu_state = :running
-      await gpu.lost()
-      @gpu_state = :lost
-    } else if @gpu_state == :starting {
-      @gpu_state = :missing
-    }
-
-    await sleep(2s)
-  }
-}
-
-task animate {
-  run while @can_draw and @screen is some(canvas)
-
-  // Tools and Undo wait for the picture, so it's back as soon as the GPU is.
-  show_frame(canvas, 0.0)
-  var last_frame = await Window.next_frame()
-  loop {
-    now = await Window.next_frame()
-
-    // A device that sleeps gets no frames, so the gap is limited.
-    show_frame(canvas, min((now - last_frame) / 1000.0, 0.25))
-    last_frame = now
-  }
-}
-
-// The size comes first, so that what's carved and marked is what's now under the pointer.
-fn show_frame(canvas: HTMLCanvasElement, seconds: F64) {
-  (width, height) = (F64(canvas.client_width), F64(canvas.client_height))
-  play.resize(
-    width,
-    height,
-    if crosshair.is_shown { crosshair.pointer_in(width, height) } else { none },
-  )
-  play.pass_time(seconds)
-  play.draw(canvas)
-}
-
-task notice_lost_picture {
-  run while not @can_draw
-
-  play.lose_picture()
-}
-
 fn buttons_of(event: PointerEvent) -> Buttons {
   down =
     browser.event_of(event.handle)?.as<MouseEvent>()?.buttons else panic("a move is a mouse event")
@@ -126,7 +71,7 @@ view Page() {
       on.keydown={if not crosshair.press_key(event) { commands.steer(event) }}
       on.keyup={crosshair.lift_key(event)}
       on.blur={crosshair.put_away()}
-      on.mount={@screen = element}
+      on.mount={display.draw_on(element)}
       on.pointerdown={
         crosshair.put_away()
         play.press(event)
@@ -154,11 +99,7 @@ view Page() {
       />
     </div>
     <Crosshair/>
-    if @gpu_state == :missing {
-      <p class="alert" role="alert">"This page needs a browser that has WebGPU."</p>
-    } else if @gpu_state == :lost {
-      <p class="alert" role="alert">"The browser has lost its GPU. The hill will wait for it."</p>
-    }
+    <GpuNotice/>
     if commands.shows_help { <Help/> }
     <dialog.ConfirmDialog/>
     <tooltips.Tooltips/>

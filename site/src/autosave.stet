@@ -1,9 +1,8 @@
 // When the hill is saved, and what's done while it can't be.
 import router
+import ./display
 import ./play
 import ./saves
-
-pub var is_visible = Window.is_visible()
 
 live is_tool_held = play.hand.is_at_work()
 
@@ -14,7 +13,7 @@ live is_undo_spent = not @is_tool_held and not play.world.can_undo()
 // A restart saves at once: as the tab is shown, a tool is let go, the pace or the switch changes, a
 // new hill begins or a press is undone. A tool that's held is saved each second.
 task keep_saving {
-  restart on @is_visible,
+  restart on display.is_visible,
     @is_tool_held,
     play.pace,
     play.world.grows_crust,
@@ -24,17 +23,16 @@ task keep_saving {
   if @is_tool_held { await sleep(1s) }
   loop {
     // A tab that nobody has seen saves nothing, so it can't replace a damaged save unannounced.
-    if @is_visible or saves.status == :failing { saves.save(play.world) }
+    if display.is_visible or saves.status == :failing { saves.save(play.world) }
     await sleep(if @is_tool_held { 1s } else { 5s })
   }
 }
 
-// A tab is also hidden as it's closed or reloaded.
+// A tab is also hidden as it's closed or reloaded, so this can't wait for a restart.
 task save_on_hiding {
   loop {
     await Window.wait_for(["visibilitychange"])
-    @is_visible = Window.is_visible()
-    if not @is_visible { saves.save(play.world) }
+    if not Window.is_visible() { saves.save(play.world) }
   }
 }
 
