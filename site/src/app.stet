@@ -1,4 +1,4 @@
-// The page: a canvas that's drawn on each frame, and the controls that lie over it.
+// The page's markup, and the claims that bind all of its handlers and tasks.
 import browser
 import extra/zoomable/buttons
 import widgets/dialog
@@ -6,13 +6,14 @@ import widgets/tooltips
 import ./autosave  // Nothing calls it, but its tasks start with the page.
 import ./camera
 import ./commands
-import ./controls { Buttons, Controls }
+import ./controls { Controls }
 import ./crosshair { Crosshair }
 import ./display { GpuNotice }
 import ./hand { Hand }
 import ./help { Help }
 import ./panels
 import ./play
+import ./pointers
 import ./readouts { PoolCard, Totals }
 import ./rules/hill { Hill }
 import ./saves
@@ -51,12 +52,6 @@ claim never uses Hill.refill except [Controls.undo]
 // Only the function that gives way to a newer tab stores a hill.
 claim never uses Storage.set except [saves.write, saves.store_turn]
 
-fn buttons_of(event: PointerEvent) -> Buttons {
-  down =
-    browser.event_of(event.handle)?.as<MouseEvent>()?.buttons else panic("a move is a mouse event")
-  if event.touch or down % 2 == 1 { :main } else if down == 0 { :all_up } else { :others }
-}
-
 view Page() {
   live scale = play.camera.zoom.scale
 
@@ -68,21 +63,15 @@ view Page() {
       class.holds={play.hand.grip is :carrying(_) | :panning}
       tabindex="0"
       autofocus
-      on.keydown={if not crosshair.press_key(event) { commands.steer(event) }}
-      on.keyup={crosshair.lift_key(event)}
-      on.blur={crosshair.put_away()}
       on.mount={display.draw_on(element)}
-      on.pointerdown={
-        crosshair.put_away()
-        play.press(event)
-      }
-      on.pointermove={
-        if not play.is_pressed { crosshair.put_away() }
-        play.move(event, buttons_of(event))
-      }
-      on.pointerup={play.lift(event)}
-      on.pointercancel={play.cancel(event)}
-      on.pointerleave={if not crosshair.is_shown { play.leave(event) }}
+      on.keydown={if not pointers.press_key(event) { commands.steer(event) }}
+      on.keyup={pointers.lift_key(event)}
+      on.blur={pointers.lose_focus()}
+      on.pointerdown={pointers.press(event)}
+      on.pointermove={pointers.move(event)}
+      on.pointerup={pointers.lift(event)}
+      on.pointercancel={pointers.cancel(event)}
+      on.pointerleave={pointers.leave(event)}
       on.contextmenu={event.prevent_default()}
       on.wheel.prevent={play.turn_wheel(event)}
     ></canvas>

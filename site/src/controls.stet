@@ -55,22 +55,16 @@ pub fn Controls.leave_hill(edit self, world: World) {
 
 pub fn Controls.choose(edit self, tool: Tool, world: World) { @hand.choose(tool, world) }
 
-// A mouse keeps its place in a window that's resized, but the crosshair doesn't. If that's shown,
-// pass it as it is in the new window.
-pub fn Controls.resize(
-  edit self,
-  width: F64,
-  height: F64,
-  world: World,
-  crosshair: PointerEvent? = none,
-) {
-  @camera.resize(width, height)
-  if crosshair is some(moved) {
-    // The motion is thrown away, so that it's no part of the next drag.
-    _ = @pointers.move(moved)
-    @spot = (moved.x, moved.y)
-  }
+// Takes a pointer to be somewhere else, with no drag on the way. The hand joins it at the next
+// resize.
+pub fn Controls.jump(edit self, event: PointerEvent) {
+  // The motion is thrown away, so that it's no part of the next drag.
+  _ = @pointers.move(event)
+  @spot = (event.x, event.y)
+}
 
+pub fn Controls.resize(edit self, width: F64, height: F64, world: World) {
+  @camera.resize(width, height)
   @keep_hand_in_place(world)
 }
 

@@ -5,8 +5,8 @@
 // The only other gap is while a new hill is made, from `play.start_over` to the next frame.
 import browser
 import gpu
-import ./crosshair
 import ./play
+import ./pointers
 
 // A GPU is `missing` only if the page has never had one.
 type GpuState = starting | running | missing | lost
@@ -63,12 +63,7 @@ task animate {
 
 // The size comes first, so that what's carved and marked is what's now under the pointer.
 fn show_frame(canvas: HTMLCanvasElement, seconds: F64) {
-  (width, height) = (F64(canvas.client_width), F64(canvas.client_height))
-  play.resize(
-    width,
-    height,
-    if crosshair.is_shown { crosshair.pointer_in(width, height) } else { none },
-  )
+  pointers.resize(F64(canvas.client_width), F64(canvas.client_height))
   play.pass_time(seconds)
   play.draw(canvas)
 }

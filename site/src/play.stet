@@ -78,10 +78,7 @@ pub fn lose_picture() { @controls.lose_picture(@world) }
 
 // ## The view and the pointer
 
-pub fn resize(width: F64, height: F64, crosshair: PointerEvent?) {
-  @controls.resize(width, height, @world, crosshair: crosshair)
-}
-
+pub fn resize(width: F64, height: F64) { @controls.resize(width, height, @world) }
 pub fn move_view(motion: Motion) { @controls.move_view(motion, @world) }
 
 pub fn zoom_by(scale: F64) {
@@ -103,6 +100,7 @@ pub fn move(event: PointerEvent, buttons: Buttons) {
 }
 
 pub fn lift(event: PointerEvent) { @controls.lift(event, edit @world) }
+pub fn jump(event: PointerEvent) { @controls.jump(event) }
 pub fn cancel(event: PointerEvent) { @controls.cancel(event) }
 pub fn leave(event: PointerEvent) { @controls.leave(event) }
 
