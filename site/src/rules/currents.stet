@@ -118,6 +118,8 @@ fn pour(
   // Water that's behind a lip stays there, which is what parts a lake as it drains.
   claim level(stone, water, from) >= min(level(stone, old water, from), stone.heights[lip])
   claim water[to].total() >= old water[to].total()
+
+  // The claims above imply this, but the proof of `level_out` needs it as a step.
   claim is_held_back(stone, old water, water)
 
   // Nothing pours uphill.

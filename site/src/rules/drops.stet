@@ -46,8 +46,6 @@ pub fn Drops.add(edit self, dye: Dye, amount: Int = 1) {
     @count(other) == old @count(other) + (if other == dye { amount } else { 0 })
   }
 
-  claim @total() == old @total() + amount
-
   sum = Int(@count(dye)).checked_add(amount) else too_many()
   count = Size.of(sum) else too_many()
   match dye {
@@ -64,8 +62,6 @@ pub fn Drops.draw(edit self, edit rng: Rng) -> Dye {
   claim every dye: Dye {
     @count(dye) == old @count(dye) - (if dye == result { 1 } else { 0 })
   }
-
-  claim @total() == old @total() - 1
 
   dye = @dye_at(rng.below(@total()))
   @add(dye, amount: -1)

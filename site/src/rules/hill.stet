@@ -61,11 +61,6 @@ pub type Hill {
   }
   claim @water.size == @stone.floors.size and @stains.size == @stone.lips.size
   // Each drop in the air is soon to land, and its lip and its basin are this hill's.
-  claim every fall in @falls {
-    @ticks < fall.lands_at <= @ticks + fall_ticks
-      and (if fall.into is some(basin) { basin < @water.size })
-      and (if fall.source is :lip(lip) { lip < @stains.size })
-  }
   claim every fall in @falls { fall.fits(@stone.lips, @water.size, @ticks) }
   // No method gets around the laws by starting the history again.
   claim every method { identical(@history.first(), old @history.first()) }
@@ -176,7 +171,6 @@ pub fn Hill.pool_around(self, basin: Size) -> Pool {
 
 // The lip of each drop that spilled in the last tick.
 pub fn Hill.just_crossed(self) -> List<Size> {
-  claim every lip in result { lip < @stone.lips.size }
   claim every lip: Size {
     result.count(crossed => crossed == lip)
       == @falls.count(fall => fall.lands_at == @ticks + fall_ticks and fall.source == :lip(lip))
@@ -191,8 +185,6 @@ pub fn Hill.just_crossed(self) -> List<Size> {
 pub fn Hill.release(edit self, basin: Size, dye: Dye) {
   require basin < @water.size
   claim laws.is_release(old @state(), @state(), basin, dye)
-  claim @released.count(dye) == old @released.count(dye) + 1
-  claim @released.total() == old @released.total() + 1
 
   @released.add(dye)
   @falls.push(Fall { dye, source: :spring, into: basin, lands_at: @ticks + fall_ticks })
@@ -225,7 +217,6 @@ pub fn Hill.tick(edit self) {
   claim never panics except [too_many]
   claim @released == old @released and identical(@stone, old @stone)
   claim @ticks == old @ticks + 1
-  claim keeps_stains(old @stains, @stains)
 
   // Each stain gains just the drops that have now spilled over its own lip.
   claim are_stained_by(old @stains, @stains, @falls, @ticks)
@@ -275,12 +266,6 @@ pub fn Hill.tick(edit self) {
 spec fn had_its_turn(basin: Size) -> Bool {
   (any Hill.overflow(_, pool, _) returned _ { pool.basins.has(basin) })
     or any Pool.lowest_outlet(pool, _) returned none { pool.basins.has(basin) }
-}
-
-spec fn keeps_stains(before: [Drops], after: [Drops]) -> Bool {
-  after.size == before.size and every lip in 0..before.size {
-    every dye: Dye { after[lip].count(dye) >= before[lip].count(dye) }
-  }
 }
 
 spec fn are_stained_by(before: [Drops], after: [Drops], falls: [Fall], tick: Int) -> Bool {
@@ -342,7 +327,6 @@ fn Hill.land_drops(edit self) {
 fn Hill.level_out(edit self, lake: Pool) {
   proved require lake.is_whole(@stone, @water)
   claim laws.is_leveling(old @state(), @state(), lake)
-  claim currents.is_held_back(@stone, old @water, @water)
 
   // An odd drop that could spill is drawn to the outlet, so a lake drains until it's exactly full.
   var favored: Size? = none
@@ -364,7 +348,8 @@ fn Hill.overflow(edit self, pool: Pool, outlet: Outlet) {
   proved require pool.is_whole(@stone, @water)
   proved require pool.has_outlet(@stone, outlet) and pool.is_lowest_outlet(@stone, outlet.lip)
   claim laws.is_overflow(old @state(), @state(), pool, outlet)
-  claim currents.is_held_back(@stone, old @water, @water)
+
+  // The law implies this, but the proof of `tick` needs it as a step.
   claim every id in 0..@stains.size {
     every dye: Dye {
       @stains[id].count(dye) - old @stains[id].count(dye)

@@ -60,6 +60,7 @@ pub fn Pool.drops_in(self, water: [Drops]) -> Drops {
     result.count(dye) == @basins.sum(basin => water[basin].count(dye))
   }
 
+  // The claim above implies this, but the proof of `top_up` needs it as a step.
   claim result.total() == @basins.sum(basin => water[basin].total())
 
   var drops = Drops {}

@@ -97,8 +97,6 @@ fn stages_of(shore: Shore, spills: [Spill]) -> List<Stage> {
         == shore.basins[(if i == 0 { 0 } else { spills[i - 1].reached })..spills[i].reached]
   }
 
-  claim every stage in result { stage.spills_at_lowest_outlet(shore.stone) }
-
   var stages = List<Stage>()
   for i, spill in spills {
     start = if i == 0 { 0 } else { spills[i - 1].reached }

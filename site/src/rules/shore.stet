@@ -72,9 +72,6 @@ pub fn Shore.reach(edit self, basin: Size, levels: [Int]) {
   proved require basin < @places.size and @places[basin] >= @basins.size
   proved require levels.size == @places.size
   claim identical(@stone, old @stone) and @basins == old @basins + [basin]
-  claim every other, place in @places {
-    place == if other == basin { old @basins.size } else { old @places[other] }
-  }
 
   member = @basins.size
   @places[basin] = member
